@@ -1,0 +1,16 @@
+# Notes
+
+## Open questions about the spec
+- **What is a core?** The spec doesn't define one. Here it's a largest group whose members all wait on each other, directly or not, and would all stay stuck even if everyone outside the group were released. So a circle that has a way out through another deadlock is made of bystanders, and a deadlock that also waits on another one is a core of its own. Deadlocks that wait on each other both ways are one core.
+- **What does canceling do?** Here a canceled waiter counts as released for everyone who waits on it, as when a transaction is aborted and gives up its locks. That doesn't fit a waiter whose followers need its result.
+- **How low is "low-cost"?** The cheapest set is NP-hard to find. Here it's the cheapest for a small core, and a heuristic's best for a large one.
+
+## Rules that must always hold
+1. Everyone who is called free comes in an order in which each one's condition is met by those before it.
+2. Nobody is called stuck if some such order includes them.
+3. Every waiter is reported exactly once: as free, in a core or as a bystander.
+4. A core would stay stuck even if everyone else were released, and releasing the cores frees every bystander.
+5. Canceling the proposed set frees everyone else.
+6. Nobody is canceled needlessly: spare any one of the set, and that one stays stuck.
+
+## Other rules

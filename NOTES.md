@@ -14,3 +14,5 @@
 6. Nobody is canceled needlessly: spare any one of the set, and that one stays stuck.
 
 ## Other rules
+- A condition that asks for nothing, such as `all_of([])` or a count of 0 or less, is met. One that asks for more than it lists, such as `any_of([])`, is never met. Neither is refused.
+- A waiter that's listed twice in an `at_least` counts twice.

@@ -2,6 +2,9 @@
 
 pub module
 
+import ./circuit { compile }
+import ./progress { Progress }
+
 // What a waiter needs before it can proceed. Conditions nest to any depth.
 pub type Condition<Id> =
   | nothing  // Always met, as for a waiter that's running.
@@ -23,4 +26,33 @@ Problem<Id: Shown> is Shown {
       :unknown(waiter, waits_on) => "{waiter} waits on {waits_on}, which isn't in the snapshot"
     }
   }
+}
+
+pub data Report<Id> {
+  // Everyone who can proceed. Each one's condition is met by those who come before it.
+  free: List<Id>,
+  stuck: List<Id>,
+}
+
+// Works out who is really stuck. Everyone who is waited on has to be in the snapshot, once.
+pub fn analyze<Id: Key + Copy + Owned>(waiters: [Waiter<Id>]) -> Report<Id> fails Problem<Id> {
+  circuit = compile(waiters)
+  progress = Progress(circuit)
+  Report {
+    free: ids_of(waiters, progress.order),
+    stuck: ids_of(
+      waiters,
+      List.filled_by(waiters.size, at => Size(at)).filter(at => not progress.is_open[at]),
+    ),
+  }
+}
+
+// The ids of the waiters among these gates.
+fn ids_of<Id: Key + Copy + Owned>(waiters: [Waiter<Id>], gates: [Size]) -> List<Id> {
+  var ids = List<Id>()
+  for gate in gates {
+    if gate < waiters.size { ids.push(waiters[gate].id) }
+  }
+
+  ids
 }

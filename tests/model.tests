@@ -1,0 +1,103 @@
+// Compares the package with a slow model, on small random snapshots. The model is written from the
+// rules in NOTES.md, and calls none of the package's code.
+
+import random
+import stuck { Condition, Report, Waiter, analyze }
+
+fn is_met(condition: Condition<Int>, released: [Int]) -> Bool {
+  match condition {
+    :nothing => true
+    :on(id) => released.has(id)
+    :all_of(parts) => parts.all(part => is_met(part, released))
+    :any_of(parts) => parts.any(part => is_met(part, released))
+    :at_least(count, parts) => parts.count(part => is_met(part, released)) >= count
+  }
+}
+
+// Who would stay stuck if these waiters were released.
+fn stuck_after(waiters: [Waiter<Int>], given: [Int]) -> List<Int> {
+  var released = copy given
+  while waiters.first_where(w => not released.has(w.id) and is_met(w.waits, released))
+      is some(next) {
+    released.push(next.id)
+  }
+
+  waiters.map(waiter => waiter.id).filter(id => not released.has(id))
+}
+
+fn condition_of(waiters: [Waiter<Int>], id: Int) -> Condition<Int> {
+  waiters.first_where(waiter => waiter.id == id)?.waits else panic("nobody has the id {id}")
+}
+
+fn expect_valid_order(waiters: [Waiter<Int>], given: [Int], order: [Int]) {
+  for at, id in order {
+    expect is_met(condition_of(waiters, id), given + order[..at])
+  }
+}
+
+fn expect_rules(waiters: [Waiter<Int>]) {
+  report = analyze(waiters)
+  expect_valid_order(waiters, [], report.free)
+  expect report.stuck == stuck_after(waiters, [])
+  expect (report.free + report.stuck).sorted() == waiters.map(waiter => waiter.id).sorted()
+}
+
+// Now and then this makes a condition that's empty, impossible or met from the start.
+fn random_condition(edit rng: random.Rng, ids: [Int], depth: Int) -> Condition<Int> {
+  if rng.chance(0.04) { return :nothing }
+  if depth == 0 or rng.chance(0.4) { return :on(ids[rng.below(ids.size)]) }
+
+  is_odd = rng.chance(0.05)
+  var parts = List<Condition<Int>>()
+  for _ in 0..rng.below(3) + if is_odd { 0 } else { 2 } {
+    parts.push(random_condition(edit rng, ids, depth - 1))
+  }
+
+  match rng.below(3) {
+    0 => :all_of(parts)
+    1 => :any_of(parts)
+    else => :at_least(if is_odd { rng.below(6) - 1 } else { 1 + rng.below(parts.size) }, parts)
+  }
+}
+
+// In half of these, waiters mostly wait on their neighbors, which makes for several deadlocks.
+fn random_snapshot(seed: Int, most_waiters: Int) -> List<Waiter<Int>> {
+  var rng = random.new(seed)
+  size = 1 + rng.below(most_waiters)
+  reach = if rng.chance(0.5) { 1 } else { size }
+  var waiters = List<Waiter<Int>>()
+  for at in 0..size {
+    var near = List<Int>()
+    for other in max(0, at - reach)..min(size, at + reach + 1) {
+      if other != at or size == 1 or rng.chance(0.2) { near.push(100 + other) }
+    }
+
+    depth = 1 + rng.below(3)
+    waiters.push(Waiter { id: 100 + at, waits: random_condition(edit rng, near, depth) })
+  }
+
+  rng.shuffle(edit waiters)
+  waiters
+}
+
+test "the rules hold for a fixed set of random snapshots" {
+  for seed in 0..1500 { expect_rules(random_snapshot(seed, 8)) }
+}
+
+test "the rules hold for any random snapshot" (seed: Int) { expect_rules(random_snapshot(seed, 8)) }
+
+type Id = Int where 0 <= it < 4
+
+test "the rules hold for any four conditions" (conditions: [Condition<Id>; 4]) {
+  expect_rules(List.filled_by(4, id => Waiter { id, waits: widened(conditions[id]) }))
+}
+
+fn widened(condition: Condition<Id>) -> Condition<Int> {
+  match condition {
+    :nothing => :nothing
+    :on(id) => :on(id)
+    :all_of(parts) => :all_of(parts.map(widened))
+    :any_of(parts) => :any_of(parts.map(widened))
+    :at_least(count, parts) => :at_least(count, parts.map(widened))
+  }
+}

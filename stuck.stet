@@ -3,6 +3,7 @@
 pub module
 
 import ./circuit { compile }
+import ./cores { find_cores }
 import ./progress { Progress }
 
 // What a waiter needs before it can proceed. Conditions nest to any depth.
@@ -31,19 +32,32 @@ Problem<Id: Shown> is Shown {
 pub data Report<Id> {
   // Everyone who can proceed. Each one's condition is met by those who come before it.
   free: List<Id>,
-  stuck: List<Id>,
+  // The causes. A core's members wait on each other, and would all stay stuck even if everyone
+  // outside the core were released.
+  cores: List<List<Id>>,
+  // The rest of the stuck, who could all proceed if the cores were released.
+  bystanders: List<Id>,
 }
 
 // Works out who is really stuck. Everyone who is waited on has to be in the snapshot, once.
 pub fn analyze<Id: Key + Copy + Owned>(waiters: [Waiter<Id>]) -> Report<Id> fails Problem<Id> {
   circuit = compile(waiters)
   progress = Progress(circuit)
+  cores = find_cores(circuit, progress)
+  var is_bystander = progress.is_open[..waiters.size].map(is_free => not is_free)
+  for core in cores.members {
+    for member in core { is_bystander[member] = false }
+  }
+
+  var bystanders = List<Id>()
+  for at, waiter in waiters {
+    if is_bystander[at] { bystanders.push(waiter.id) }
+  }
+
   Report {
     free: ids_of(waiters, progress.order),
-    stuck: ids_of(
-      waiters,
-      List.filled_by(waiters.size, at => Size(at)).filter(at => not progress.is_open[at]),
-    ),
+    cores: cores.members.map(core => ids_of(waiters, core)),
+    bystanders,
   }
 }
 

@@ -4,7 +4,7 @@ fn waiter(id: Str, waits: Condition<Text> = :nothing) -> Waiter<Text> { Waiter {
 fn on_each(ids: Str) -> List<Condition<Text>> { ids.words().map(id => Condition<Text>.on(id)) }
 
 test "an empty snapshot has nobody in it" {
-  expect analyze<Text>([]) == Report { free: [], stuck: [] }
+  expect analyze<Text>([]) == Report { free: [], cores: [], bystanders: [] }
 }
 
 test "a circle with a way out isn't a deadlock" {
@@ -31,11 +31,54 @@ test "a condition that asks for nothing is met" {
   expect analyze([waiter("a", waits)]).free == ["a"]
 }
 
-test "a condition that asks for more than it lists is never met" {
+test "a condition that asks for more than it lists makes its waiter a core" {
   waits = each<Condition<Text>>(
     :any_of([]),
     :at_least(2, on_each("b")),
     :at_least(Int.max_value(), on_each("b")),
   )
-  expect analyze([waiter("a", waits), waiter("b")]).free == ["b"]
+  report = analyze([waiter("a", waits), waiter("b")])
+  expect report.free == ["b"] and report.cores == [["a"]]
+  expect analyze([waiter("a", :all_of([waits, :on("b")])), waiter("b")]).cores == [["a"]]
+}
+
+// Two waiters, x and y, that wait for each other, and then these.
+fn beside_a_deadlock(others: [Waiter<Text>]) -> Report<Text> {
+  analyze([waiter("x", :on("y")), waiter("y", :on("x"))] + others)
+}
+
+test "a waiter that waits for itself is a core" {
+  expect analyze([waiter("a", :on("a")), waiter("b", :on("a"))]).cores == [["a"]]
+}
+
+test "a circle whose way out is deadlocked is only a bystander" {
+  report = beside_a_deadlock([waiter("a", :on("b")), waiter("b", :any_of(on_each("a x")))])
+  expect report.cores == [["x", "y"]]
+}
+
+test "a deadlock that also waits on another is a core of its own" {
+  report = beside_a_deadlock([waiter("a", :on("b")), waiter("b", :all_of(on_each("a x")))])
+  expect report.cores == [["x", "y"], ["a", "b"]]
+}
+
+test "a wait in a part that's already met doesn't pull anyone into a core" {
+  report = analyze([
+    waiter("a", :all_of([:on("b"), :any_of(on_each("c running"))])),
+    waiter("b", :on("a")),
+    waiter("c", :on("a")),
+    waiter("running"),
+  ])
+
+  expect report.cores == [["a", "b"]]
+}
+
+test "two deadlocks that are only joined by a bystander are separate cores" {
+  report = beside_a_deadlock([
+    waiter("a", :all_of(on_each("a c link"))),
+    waiter("c", :all_of(on_each("a"))),
+    waiter("link", :any_of(on_each("b x"))),
+    waiter("b", :all_of(on_each("b a"))),
+  ])
+
+  expect report.cores == [["x", "y"], ["a", "c"], ["b"]]
 }

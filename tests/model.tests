@@ -35,11 +35,59 @@ fn expect_valid_order(waiters: [Waiter<Int>], given: [Int], order: [Int]) {
   }
 }
 
+// Everyone who is named in a part of this condition that isn't met.
+fn blockers(condition: Condition<Int>, released: [Int]) -> List<Int> {
+  if is_met(condition, released) { return [] }
+  match condition {
+    :nothing => []
+    :on(id) => [id]
+    :all_of(parts) | :any_of(parts) | :at_least(_, parts) =>
+      parts.flat_map(part => blockers(part, released))
+  }
+}
+
+fn all_except(waiters: [Waiter<Int>], left_out: [Int]) -> List<Int> {
+  waiters.map(waiter => waiter.id).filter(id => not left_out.has(id))
+}
+
+// Whether they'd all stay stuck, and all wait on each other, if everyone else were released.
+fn is_deadlock(waiters: [Waiter<Int>], group: [Int]) -> Bool {
+  others = all_except(waiters, group)
+  if group.is_empty() or group.any(id => is_met(condition_of(waiters, id), others)) { return false }
+
+  group.all(start => {
+    var reached = Set.of([start])
+    for _ in group {
+      for id in reached.keys() { reached.extend(blockers(condition_of(waiters, id), others)) }
+    }
+
+    reached.size == group.size
+  })
+}
+
+fn subsets(ids: [Int]) -> List<List<Int>> {
+  var found: List<List<Int>> = [[]]
+  for id in ids { found.append(found.map(subset => subset + [id])) }
+  found
+}
+
+fn largest_deadlocks(waiters: [Waiter<Int>]) -> List<List<Int>> {
+  deadlocks = subsets(stuck_after(waiters, [])).filter(group => is_deadlock(waiters, group))
+  deadlocks.filter(
+    group => deadlocks.all(other => other == group or not group.all(id => other.has(id)))
+  )
+}
+
 fn expect_rules(waiters: [Waiter<Int>]) {
   report = analyze(waiters)
+  in_cores = report.cores.flat_map(core => core)
+  stuck = in_cores + report.bystanders
   expect_valid_order(waiters, [], report.free)
-  expect report.stuck == stuck_after(waiters, [])
-  expect (report.free + report.stuck).sorted() == waiters.map(waiter => waiter.id).sorted()
+  expect stuck.sorted() == stuck_after(waiters, []).sorted()
+  expect (report.free + stuck).sorted() == all_except(waiters, []).sorted()
+
+  expect report.cores.sorted() == largest_deadlocks(waiters).sorted()
+  expect stuck_after(waiters, in_cores).is_empty()
 }
 
 // Now and then this makes a condition that's empty, impossible or met from the start.

@@ -16,3 +16,5 @@
 ## Other rules
 - A condition that asks for nothing, such as `all_of([])` or a count of 0 or less, is met. One that asks for more than it lists, such as `any_of([])`, is never met. Neither is refused.
 - A waiter that's listed twice in an `at_least` counts twice.
+- A core's members, the bystanders and each `blocked_by` are in the snapshot's order. The cores are in order of their first members.
+- If two cores are equally near a bystander, `nearest_core` is the earlier one.

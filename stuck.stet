@@ -2,6 +2,7 @@
 
 pub module
 
+import ./bystanders { trace_bystanders }
 import ./circuit { compile }
 import ./cores { find_cores }
 import ./progress { Progress }
@@ -29,6 +30,14 @@ Problem<Id: Shown> is Shown {
   }
 }
 
+pub data Bystander<Id> {
+  id: Id,
+  // The stuck waiters that are named in the unmet parts of its condition.
+  blocked_by: List<Id>,
+  // The position in `Report.cores` of the core that it's the fewest waits away from.
+  nearest_core: Size,
+}
+
 pub data Report<Id> {
   // Everyone who can proceed. Each one's condition is met by those who come before it.
   free: List<Id>,
@@ -36,7 +45,7 @@ pub data Report<Id> {
   // outside the core were released.
   cores: List<List<Id>>,
   // The rest of the stuck, who could all proceed if the cores were released.
-  bystanders: List<Id>,
+  bystanders: List<Bystander<Id>>,
 }
 
 // Works out who is really stuck. Everyone who is waited on has to be in the snapshot, once.
@@ -44,15 +53,11 @@ pub fn analyze<Id: Key + Copy + Owned>(waiters: [Waiter<Id>]) -> Report<Id> fail
   circuit = compile(waiters)
   progress = Progress(circuit)
   cores = find_cores(circuit, progress)
-  var is_bystander = progress.is_open[..waiters.size].map(is_free => not is_free)
-  for core in cores.members {
-    for member in core { is_bystander[member] = false }
-  }
-
-  var bystanders = List<Id>()
-  for at, waiter in waiters {
-    if is_bystander[at] { bystanders.push(waiter.id) }
-  }
+  bystanders = trace_bystanders(circuit, progress, cores.members).map(trace => Bystander {
+    id: waiters[trace.waiter].id,
+    blocked_by: ids_of(waiters, trace.blocked_by),
+    nearest_core: trace.nearest_core,
+  })
 
   Report {
     free: ids_of(waiters, progress.order),

@@ -82,3 +82,20 @@ test "two deadlocks that are only joined by a bystander are separate cores" {
 
   expect report.cores == [["x", "y"], ["a", "c"], ["b"]]
 }
+
+test "a bystander is told who blocks it, and which core is nearest" {
+  report = beside_a_deadlock([
+    waiter("self", :on("self")),
+    waiter("running"),
+    waiter("near", :all_of([:on("self"), :any_of(on_each("x running")), :on("self")])),
+    waiter("far", :on("near")),
+    waiter("both", :all_of(on_each("far y running"))),
+  ])
+
+  expect report.cores == [["x", "y"], ["self"]]
+  expect report.bystanders == [
+    Bystander { id: "near", blocked_by: ["self"], nearest_core: 1 },
+    Bystander { id: "far", blocked_by: ["near"], nearest_core: 1 },
+    Bystander { id: "both", blocked_by: ["y", "far"], nearest_core: 0 },
+  ]
+}

@@ -78,16 +78,33 @@ fn largest_deadlocks(waiters: [Waiter<Int>]) -> List<List<Int>> {
   )
 }
 
+fn expect_bystanders_explained(waiters: [Waiter<Int>], report: Report<Int>) {
+  for bystander in report.bystanders {
+    named = blockers(condition_of(waiters, bystander.id), report.free)
+    expect bystander.blocked_by == all_except(waiters, []).filter(id => named.has(id))
+
+    var reached = copy named
+    while not report.cores.any(core => core.any(id => reached.has(id))) {
+      reached =
+        Set.of(reached.flat_map(id => blockers(condition_of(waiters, id), report.free))).keys()
+    }
+
+    expect bystander.nearest_core
+      == report.cores.find_where(core => core.any(id => reached.has(id)))
+  }
+}
+
 fn expect_rules(waiters: [Waiter<Int>]) {
   report = analyze(waiters)
   in_cores = report.cores.flat_map(core => core)
-  stuck = in_cores + report.bystanders
+  stuck = in_cores + report.bystanders.map(bystander => bystander.id)
   expect_valid_order(waiters, [], report.free)
   expect stuck.sorted() == stuck_after(waiters, []).sorted()
   expect (report.free + stuck).sorted() == all_except(waiters, []).sorted()
 
   expect report.cores.sorted() == largest_deadlocks(waiters).sorted()
   expect stuck_after(waiters, in_cores).is_empty()
+  expect_bystanders_explained(waiters, report)
 }
 
 // Now and then this makes a condition that's empty, impossible or met from the start.

@@ -1,0 +1,57 @@
+// Explains what each stuck waiter outside the cores is caught behind.
+
+import ./circuit { Circuit }
+import ./progress { Progress }
+
+// A bystander, with positions in the snapshot in place of ids.
+pub data Trace { waiter: Size, blocked_by: List<Size>, nearest_core: Size }
+
+pub fn trace_bystanders(circuit: Circuit, progress: Progress, cores: [List<Size>]) -> List<Trace> {
+  var nearest_core = List<Size?>.filled(circuit.waiter_count, none), queue = Deque<Size>()
+  for core, members in cores {
+    for member in members {
+      nearest_core[member] = core
+      queue.push_back(member)
+    }
+  }
+
+  var bystanders = List<(Size, List<Size>)>()
+  var held_up_by = List.filled(circuit.waiter_count, List<Size>())
+  for waiter in 0..circuit.waiter_count {
+    if progress.is_open[waiter] or nearest_core[waiter] is not none { continue }
+    blocked_by = blockers(circuit, progress, waiter)
+    for blocker in blocked_by { held_up_by[blocker].push(waiter) }
+    bystanders.push((waiter, blocked_by))
+  }
+
+  // This searches outward from all the cores at once, so the nearest one gets there first.
+  while queue.pop_front() is some(blocker) {
+    for waiter in held_up_by[blocker] {
+      if nearest_core[waiter] is none {
+        nearest_core[waiter] = nearest_core[blocker]
+        queue.push_back(waiter)
+      }
+    }
+  }
+
+  bystanders.map(((waiter, blocked_by)) => Trace {
+    waiter,
+    blocked_by,
+    nearest_core: nearest_core[waiter] else panic("every bystander is behind a core"),
+  })
+}
+
+// The stuck waiters that are named in the unmet parts of this waiter's condition.
+fn blockers(circuit: Circuit, progress: Progress, waiter: Size) -> List<Size> {
+  var found = List<Size>(), unmet: List<Size> = [waiter]
+  while unmet.pop() is some(gate) {
+    for input in circuit.gates[gate].inputs {
+      if progress.is_open[input] { continue }
+      if input < circuit.waiter_count { found.push(input) } else { unmet.push(input) }
+    }
+  }
+
+  found.sort()
+  found.dedup()
+  found
+}

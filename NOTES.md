@@ -18,3 +18,4 @@
 - A waiter that's listed twice in an `at_least` counts twice.
 - A core's members, the bystanders and each `blocked_by` are in the snapshot's order. The cores are in order of their first members.
 - If two cores are equally near a bystander, `nearest_core` is the earlier one.
+- `cancel` is in the snapshot's order. The same snapshot always gives the same report.

@@ -27,6 +27,24 @@ pub fn Progress.new(circuit: Circuit) -> Progress {
   progress
 }
 
+// Opens these gates whatever they need, and then all that follows from that.
+pub fn Progress.force(edit self, circuit: Circuit, gates: [Size]) {
+  start = @order.size
+  for gate in gates {
+    if not @is_open[gate] { @open(gate) }
+  }
+
+  @spread(circuit, start)
+}
+
+// Goes back to before an earlier `force`. The mark is the size that `order` had then.
+pub fn Progress.rewind(edit self, circuit: Circuit, mark: Size) {
+  while @order.size > mark and @order.pop() is some(gate) {
+    @is_open[gate] = false
+    for watcher in circuit.watchers[gate] { @missing[watcher] += 1 }
+  }
+}
+
 fn Progress.open(edit self, gate: Size) {
   @is_open[gate] = true
   @order.push(gate)

@@ -6,6 +6,7 @@ import ./bystanders { trace_bystanders }
 import ./circuit { compile }
 import ./cores { find_cores }
 import ./progress { Progress }
+import ./victims { propose_victims, total_cost }
 
 // What a waiter needs before it can proceed. Conditions nest to any depth.
 pub type Condition<Id> =
@@ -15,8 +16,11 @@ pub type Condition<Id> =
   | any_of(List<Condition<Id>>)
   | at_least(Int, List<Condition<Id>>)
 
+// What would be lost by canceling a waiter, in any unit.
+pub type Cost = Int where it >= 0
+
 // An id can be of any type that a Map can have as a key, such as a Text or an Int.
-pub data Waiter<Id> { id: Id, waits: Condition<Id> = :nothing }
+pub data Waiter<Id> { id: Id, waits: Condition<Id> = :nothing, cost: Cost = 1 }
 
 // Why a snapshot was refused. Guessing what it meant could hide a deadlock, or invent one.
 pub type Problem<Id> = duplicate(id: Id) | unknown(waiter: Id, waits_on: Id)
@@ -46,12 +50,19 @@ pub data Report<Id> {
   cores: List<List<Id>>,
   // The rest of the stuck, who could all proceed if the cores were released.
   bystanders: List<Bystander<Id>>,
+  // Canceling these frees everyone else, and none of them can be spared. A canceled waiter counts
+  // as released for those who wait on it.
+  cancel: List<Id>,
+  cancel_cost: i128,
+  // All the other stuck waiters, in an order in which they can proceed after that.
+  after_cancel: List<Id>,
 }
 
 // Works out who is really stuck. Everyone who is waited on has to be in the snapshot, once.
 pub fn analyze<Id: Key + Copy + Owned>(waiters: [Waiter<Id>]) -> Report<Id> fails Problem<Id> {
   circuit = compile(waiters)
-  progress = Progress(circuit)
+  var progress = Progress(circuit)
+  free = ids_of(waiters, progress.order)
   cores = find_cores(circuit, progress)
   bystanders = trace_bystanders(circuit, progress, cores.members).map(trace => Bystander {
     id: waiters[trace.waiter].id,
@@ -59,10 +70,19 @@ pub fn analyze<Id: Key + Copy + Owned>(waiters: [Waiter<Id>]) -> Report<Id> fail
     nearest_core: trace.nearest_core,
   })
 
+  costs = waiters.map(waiter => waiter.cost)
+  victims = propose_victims(cores, costs).sorted()
+  first_freed = progress.order.size + victims.size
+  progress.force(circuit, victims)
+  if progress.is_open[..waiters.size].has(false) { panic("canceling the victims frees everyone") }
+
   Report {
-    free: ids_of(waiters, progress.order),
+    free,
     cores: cores.members.map(core => ids_of(waiters, core)),
     bystanders,
+    cancel: ids_of(waiters, victims),
+    cancel_cost: total_cost(victims, costs),
+    after_cancel: ids_of(waiters, progress.order[first_freed..]),
   }
 }
 

@@ -1,10 +1,13 @@
-fn waiter(id: Str, waits: Condition<Text> = :nothing) -> Waiter<Text> { Waiter { id, waits } }
+fn waiter(id: Str, waits: Condition<Text> = :nothing, cost: Cost = 1) -> Waiter<Text> {
+  Waiter { id, waits, cost }
+}
 
 // Reads "a b" as a wait on a and a wait on b.
 fn on_each(ids: Str) -> List<Condition<Text>> { ids.words().map(id => Condition<Text>.on(id)) }
 
 test "an empty snapshot has nobody in it" {
-  expect analyze<Text>([]) == Report { free: [], cores: [], bystanders: [] }
+  expect analyze<Text>([])
+    == Report { free: [], cores: [], bystanders: [], cancel: [], cancel_cost: 0, after_cancel: [] }
 }
 
 test "a circle with a way out isn't a deadlock" {
@@ -98,4 +101,26 @@ test "a bystander is told who blocks it, and which core is nearest" {
     Bystander { id: "far", blocked_by: ["near"], nearest_core: 1 },
     Bystander { id: "both", blocked_by: ["y", "far"], nearest_core: 0 },
   ]
+}
+
+test "a circle loses its cheapest member, and never a bystander" {
+  report = analyze([
+    waiter("a", :on("b"), 5),
+    waiter("b", :on("c"), 2),
+    waiter("c", :on("a"), 9),
+    waiter("behind", :on("c"), 0),
+  ])
+
+  expect report.cancel == ["b"] and report.cancel_cost == 2
+  expect report.after_cancel == ["a", "c", "behind"]
+}
+
+test "a waiter that costs nothing is still spared if it can be" {
+  report = analyze([waiter("a", :all_of(on_each("a b")), 3), waiter("b", :on("a"), 0)])
+  expect report.cancel == ["a"]
+}
+
+test "the largest costs add up exactly" {
+  report = analyze(["a", "b", "c"].map(id => waiter(id, :on(id), Int.max_value())))
+  expect report.cancel_cost == 3 * i128(Int.max_value())
 }

@@ -2,7 +2,7 @@
 // rules in NOTES.md, and calls none of the package's code.
 
 import random
-import stuck { Condition, Report, Waiter, analyze }
+import stuck { Condition, Cost, Report, Waiter, analyze }
 
 fn is_met(condition: Condition<Int>, released: [Int]) -> Bool {
   match condition {
@@ -94,6 +94,10 @@ fn expect_bystanders_explained(waiters: [Waiter<Int>], report: Report<Int>) {
   }
 }
 
+fn cost_of(waiters: [Waiter<Int>], ids: [Int]) -> i128 {
+  waiters.filter(waiter => ids.has(waiter.id)).sum(waiter => i128(waiter.cost))
+}
+
 fn expect_rules(waiters: [Waiter<Int>]) {
   report = analyze(waiters)
   in_cores = report.cores.flat_map(core => core)
@@ -105,6 +109,13 @@ fn expect_rules(waiters: [Waiter<Int>]) {
   expect report.cores.sorted() == largest_deadlocks(waiters).sorted()
   expect stuck_after(waiters, in_cores).is_empty()
   expect_bystanders_explained(waiters, report)
+
+  expect_valid_order(waiters, report.free + report.cancel, report.after_cancel)
+  expect (report.cancel + report.after_cancel).sorted() == stuck.sorted()
+  expect report.cancel_cost == cost_of(waiters, report.cancel)
+  for spared in report.cancel {
+    expect stuck_after(waiters, report.cancel.filter(id => id != spared)).has(spared)
+  }
 }
 
 // Now and then this makes a condition that's empty, impossible or met from the start.
@@ -138,7 +149,11 @@ fn random_snapshot(seed: Int, most_waiters: Int) -> List<Waiter<Int>> {
     }
 
     depth = 1 + rng.below(3)
-    waiters.push(Waiter { id: 100 + at, waits: random_condition(edit rng, near, depth) })
+    waiters.push(Waiter {
+      id: 100 + at,
+      waits: random_condition(edit rng, near, depth),
+      cost: rng.below(10),
+    })
   }
 
   rng.shuffle(edit waiters)
@@ -153,8 +168,12 @@ test "the rules hold for any random snapshot" (seed: Int) { expect_rules(random_
 
 type Id = Int where 0 <= it < 4
 
-test "the rules hold for any four conditions" (conditions: [Condition<Id>; 4]) {
-  expect_rules(List.filled_by(4, id => Waiter { id, waits: widened(conditions[id]) }))
+test "the rules hold for any four conditions" (conditions: [Condition<Id>; 4], costs: [Cost; 4]) {
+  expect_rules(List.filled_by(4, id => Waiter {
+    id,
+    waits: widened(conditions[id]),
+    cost: costs[id],
+  }))
 }
 
 fn widened(condition: Condition<Id>) -> Condition<Int> {

@@ -124,3 +124,19 @@ test "the largest costs add up exactly" {
   report = analyze(["a", "b", "c"].map(id => waiter(id, :on(id), Int.max_value())))
   expect report.cancel_cost == 3 * i128(Int.max_value())
 }
+
+// A hub that's in a deadlock with each of 30 spokes, which cost 1 each.
+fn star(hub_cost: Cost) -> List<Waiter<Text>> {
+  spokes = List.filled_by(30, n => waiter("spoke{n}", :on("hub")))
+  spokes + [waiter("hub", :all_of(spokes.map(spoke => Condition<Text>.on(spoke.id))), hub_cost)]
+}
+
+test "a hub is canceled in place of its spokes, unless it costs more than all of them" {
+  expect analyze(star(29)).cancel == ["hub"]
+  expect analyze(star(31)).cancel_cost == 30
+}
+
+test "a waiter that can never proceed is canceled, though another is cheaper" {
+  report = analyze([waiter("a", :all_of([:any_of([]), :on("b")]), 9), waiter("b", :on("a"))])
+  expect report.cancel == ["a"]
+}

@@ -2,15 +2,29 @@
 // members are canceled, whatever happens outside it.
 
 import ./cores { Cores }
+import ./hubs { Demand }
 import ./progress { Progress }
 import ./prune { prune }
 import ./stuck { Cost }
 
 // Returns waiters whose canceling frees every core.
 pub fn propose_victims(cores: Cores, costs: [Cost]) -> List<Size> {
-  var progress = Progress(cores.isolated), victims = List<Size>()
+  circuit = cores.isolated
+  var progress = Progress(circuit), victims = List<Size>()
+  var demand = Demand(circuit, progress)
   for members in cores.members {
-    victims.append(prune(cores.isolated, edit progress, members.sorted_by(member => costs[member])))
+    if members.size == 1 {
+      victims.extend(members)
+      continue
+    }
+
+    // The first is right whenever the cheapest member is enough, and the second suits a tangle.
+    by_cost = prune(circuit, edit progress, members.sorted_by(member => costs[member]))
+    hubs = demand.rank_hubs(circuit, edit progress, members, costs)
+    by_hubs = prune(circuit, edit progress, hubs)
+    victims.extend(
+      if total_cost(by_hubs, costs) < total_cost(by_cost, costs) { by_hubs } else { by_cost }
+    )
   }
 
   victims

@@ -1,0 +1,74 @@
+// Ranks a core's members by how many circles of waiting they're likely to be on, for their cost.
+
+import ./circuit { Circuit }
+import ./progress { Progress }
+import ./stuck { Cost }
+
+// For each gate, how many times it's waited on by gates that are still shut.
+pub type Demand { counts: List<Int> }
+
+pub fn Demand.new(circuit: Circuit, progress: Progress) -> Demand {
+  Demand {
+    counts: circuit.watchers.map(
+      watchers => watchers.count(watcher => not progress.is_open[watcher])
+    ),
+  }
+}
+
+type Offer { waiter: Size, price: F64 }
+
+fn is_better(a: Offer, b: Offer) -> Bool { (a.price, a.waiter) < (b.price, b.waiter) }
+
+// Returns members whose canceling frees the core, the best first. It leaves `progress` as it found
+// it, but uses up the core's demand, so call it once for each core.
+pub fn Demand.rank_hubs(
+  edit self,
+  circuit: Circuit,
+  edit progress: Progress,
+  members: [Size],
+  costs: [Cost],
+) -> List<Size> {
+  mark = progress.order.size
+  var offers = Heap.of(members.map(member => @offer(progress, member, costs)), is_better)
+  var hubs = List<Size>()
+  while offers.pop(is_better) is some(earlier) {
+    if progress.is_open[earlier.waiter] { continue }
+
+    // Prices only rise, so an offer needn't be brought up to date until it looks like the best.
+    offer = @offer(progress, earlier.waiter, costs)
+    if offer.price > earlier.price {
+      offers.push(offer, is_better)
+    } else {
+      hubs.push(offer.waiter)
+      @cancel(circuit, edit progress, offer.waiter)
+    }
+  }
+
+  // A member that was set aside still has to be canceled if its condition is impossible.
+  progress.rewind(circuit, mark)
+  progress.force(circuit, hubs)
+  hubs.extend(members.filter(member => not progress.is_open[member]))
+  progress.rewind(circuit, mark)
+  hubs
+}
+
+// The waits that lead in, times those that lead out, estimate the circles through a waiter.
+fn Demand.offer(self, progress: Progress, waiter: Size, costs: [Cost]) -> Offer {
+  circles = F64(@counts[waiter]) * F64(progress.missing[waiter])
+  Offer { waiter, price: F64(costs[waiter]) / circles }
+}
+
+// Cancels a waiter, and sets aside each gate that nobody waits on any more, since it's on no
+// circle.
+fn Demand.cancel(edit self, circuit: Circuit, edit progress: Progress, waiter: Size) {
+  var counted = progress.order.size
+  progress.force(circuit, [waiter])
+  while counted < progress.order.size {
+    for input in circuit.gates[progress.order[counted]].inputs {
+      @counts[input] -= 1
+      if @counts[input] == 0 { progress.force(circuit, [input]) }
+    }
+
+    counted += 1
+  }
+}

@@ -3,7 +3,7 @@
 ## Open questions about the spec
 - **What is a core?** The spec doesn't define one. Here it's a largest group whose members all wait on each other, directly or not, and would all stay stuck even if everyone outside the group were released. So a circle that has a way out through another deadlock is made of bystanders, and a deadlock that also waits on another one is a core of its own. Deadlocks that wait on each other both ways are one core.
 - **What does canceling do?** Here a canceled waiter counts as released for everyone who waits on it, as when a transaction is aborted and gives up its locks. That doesn't fit a waiter whose followers need its result.
-- **How low is "low-cost"?** The cheapest set is NP-hard to find. Here it's the cheapest for a small core, and a heuristic's best for a large one.
+- **How low is "low-cost"?** The cheapest set is NP-hard to find. Here it's the cheapest for a core of up to 16 waiters, which the caller can change, and a heuristic's best for a larger one.
 
 ## Rules that must always hold
 1. Everyone who is called free comes in an order in which each one's condition is met by those before it.

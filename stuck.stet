@@ -6,7 +6,7 @@ import ./bystanders { trace_bystanders }
 import ./circuit { compile }
 import ./cores { find_cores }
 import ./progress { Progress }
-import ./victims { propose_victims, total_cost }
+import ./victims { choose_victims, total_cost }
 
 // What a waiter needs before it can proceed. Conditions nest to any depth.
 pub type Condition<Id> =
@@ -59,7 +59,11 @@ pub data Report<Id> {
 }
 
 // Works out who is really stuck. Everyone who is waited on has to be in the snapshot, once.
-pub fn analyze<Id: Key + Copy + Owned>(waiters: [Waiter<Id>]) -> Report<Id> fails Problem<Id> {
+//
+// In a core of at most `exact_up_to` waiters, it cancels the cheapest set that there is. Each step
+// up in that limit can double the time that takes. A larger core gets a heuristic's answer.
+pub fn analyze<Id: Key + Copy + Owned>(waiters: [Waiter<Id>], exact_up_to: Size = 16) -> Report<Id>
+    fails Problem<Id> {
   circuit = compile(waiters)
   var progress = Progress(circuit)
   free = ids_of(waiters, progress.order)
@@ -71,7 +75,7 @@ pub fn analyze<Id: Key + Copy + Owned>(waiters: [Waiter<Id>]) -> Report<Id> fail
   })
 
   costs = waiters.map(waiter => waiter.cost)
-  victims = propose_victims(cores, costs).sorted()
+  victims = choose_victims(cores, costs, exact_up_to).sorted()
   first_freed = progress.order.size + victims.size
   progress.force(circuit, victims)
   if progress.is_open[..waiters.size].has(false) { panic("canceling the victims frees everyone") }

@@ -1,33 +1,50 @@
 // Chooses whom to cancel. Each core is a problem of its own, since it stays stuck until its own
 // members are canceled, whatever happens outside it.
 
+import ./cheapest { find_cheaper }
+import ./circuit { Circuit }
 import ./cores { Cores }
 import ./hubs { Demand }
 import ./progress { Progress }
 import ./prune { prune }
 import ./stuck { Cost }
 
-// Returns waiters whose canceling frees every core.
-pub fn propose_victims(cores: Cores, costs: [Cost]) -> List<Size> {
+// Returns waiters whose canceling frees every core, and none that can be spared.
+pub fn choose_victims(cores: Cores, costs: [Cost], exact_up_to: Size) -> List<Size> {
   circuit = cores.isolated
-  var progress = Progress(circuit), victims = List<Size>()
+  var progress = Progress(circuit), proposed = List<Size>()
   var demand = Demand(circuit, progress)
-  for members in cores.members {
-    if members.size == 1 {
-      victims.extend(members)
-      continue
+  for core in cores.members {
+    members = core.sorted_by(member => costs[member])
+    var best = estimate(circuit, edit progress, edit demand, members, costs)
+    if members.size <= exact_up_to
+        and find_cheaper(circuit, edit progress, members, costs, total_cost(best, costs))
+          is some(cheaper) {
+      best = cheaper
     }
 
-    // The first is right whenever the cheapest member is enough, and the second suits a tangle.
-    by_cost = prune(circuit, edit progress, members.sorted_by(member => costs[member]))
-    hubs = demand.rank_hubs(circuit, edit progress, members, costs)
-    by_hubs = prune(circuit, edit progress, hubs)
-    victims.extend(
-      if total_cost(by_hubs, costs) < total_cost(by_cost, costs) { by_hubs } else { by_cost }
-    )
+    proposed.extend(best)
   }
 
-  victims
+  // Even the cheapest set may hold a needless waiter, if that one costs nothing.
+  prune(circuit, edit progress, proposed)
+}
+
+// The better of two quick answers for a core, whose members are in order of cost. The first is
+// right whenever the cheapest member is enough, and the second suits a tangle.
+fn estimate(
+  circuit: Circuit,
+  edit progress: Progress,
+  edit demand: Demand,
+  members: [Size],
+  costs: [Cost],
+) -> List<Size> {
+  if members.size == 1 { return members }
+
+  by_cost = prune(circuit, edit progress, members)
+  hubs = demand.rank_hubs(circuit, edit progress, members, costs)
+  by_hubs = prune(circuit, edit progress, hubs)
+  if total_cost(by_hubs, costs) < total_cost(by_cost, costs) { by_hubs } else { by_cost }
 }
 
 pub fn total_cost(victims: [Size], costs: [Cost]) -> i128 {

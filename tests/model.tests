@@ -110,6 +110,13 @@ fn expect_rules(waiters: [Waiter<Int>]) {
   expect stuck_after(waiters, in_cores).is_empty()
   expect_bystanders_explained(waiters, report)
 
+  expect_sound_cancel(waiters, report, stuck)
+  expect_sound_cancel(waiters, analyze(waiters, exact_up_to: 0), stuck)
+  enough = subsets(stuck).filter(canceled => stuck_after(waiters, canceled).is_empty())
+  expect report.cancel_cost == enough.map(canceled => cost_of(waiters, canceled)).min()
+}
+
+fn expect_sound_cancel(waiters: [Waiter<Int>], report: Report<Int>, stuck: [Int]) {
   expect_valid_order(waiters, report.free + report.cancel, report.after_cancel)
   expect (report.cancel + report.after_cancel).sorted() == stuck.sorted()
   expect report.cancel_cost == cost_of(waiters, report.cancel)
@@ -165,6 +172,37 @@ test "the rules hold for a fixed set of random snapshots" {
 }
 
 test "the rules hold for any random snapshot" (seed: Int) { expect_rules(random_snapshot(seed, 8)) }
+
+test "the cancel set is sound in snapshots too large to try every set" {
+  for seed in 0..100 {
+    waiters = random_snapshot(seed, 80)
+    expect_sound_cancel(waiters, analyze(waiters), stuck_after(waiters, []))
+  }
+}
+
+// Each waiter needs two or all of three others, which usually makes one large core.
+fn random_tangle(seed: Int, size: Size) -> List<Waiter<Int>> {
+  var rng = random.new(seed)
+  List.filled_by(size, id => {
+    others = List.filled_by(3, _ => Condition<Int>.on((id + 1 + rng.below(size - 1)) % size))
+    Waiter { id, waits: :at_least(2 + rng.below(2), others), cost: 1 + rng.below(9) }
+  })
+}
+
+test "on tangles of 24 waiters, the heuristics average within 10% of the cheapest" {
+  var estimated: i128 = 0, cheapest: i128 = 0
+  for seed in 0..200 {
+    waiters = random_tangle(seed, 24)
+    estimated += analyze(waiters, exact_up_to: 0).cancel_cost
+    cheapest += analyze(waiters, exact_up_to: 24).cancel_cost
+  }
+
+  expect cheapest < estimated and estimated * 100 <= cheapest * 110
+}
+
+test "the rules hold for small tangles" {
+  for seed in 0..100 { expect_rules(random_tangle(seed, 8)) }
+}
 
 type Id = Int where 0 <= it < 4
 

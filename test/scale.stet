@@ -1,0 +1,116 @@
+// Analyzes large snapshots of awkward shapes, checks the answers, and prints how long each took.
+// An argument multiplies their sizes.
+
+import random
+import stuck { Condition, Waiter, analyze }
+
+type Snapshot = List<Waiter<Int>>
+
+fn on_each(ids: [Int]) -> List<Condition<Int>> { ids.map(id => Condition<Int>.on(id)) }
+
+fn chain(size: Size) -> Snapshot {
+  List.filled_by(size, id => Waiter {
+    id,
+    waits: if id + 1 < size { :on(id + 1) } else { :nothing },
+  })
+}
+
+fn ring(size: Size) -> Snapshot {
+  List.filled_by(size, id => Waiter { id, waits: :on((id + 1) % size) })
+}
+
+fn two_way_ring(size: Size) -> Snapshot {
+  List.filled_by(size, id => Waiter {
+    id,
+    waits: :all_of(on_each([(id + 1) % size, (id + size - 1) % size])),
+  })
+}
+
+// Deadlocked pairs, each of which also waits on the pair before it.
+fn pairs(size: Size) -> Snapshot {
+  List.filled_by(size, id => Waiter { id, waits: :all_of(on_each([id ^ 1, max(id - 2, 0)])) })
+}
+
+fn star(size: Size) -> Snapshot {
+  var waiters = List.filled_by(size, id => Waiter { id, waits: :on(0) })
+  waiters[0] = Waiter {
+    id: 0,
+    waits: :all_of(List.filled_by(size - 1, at => :on(at + 1))),
+    cost: 5,
+  }
+
+  waiters
+}
+
+fn deeply_nested(depth: Size) -> Snapshot {
+  var waits = Condition<Int>.on(0)
+  for _ in 0..depth { waits = :all_of([:nothing, waits]) }
+  [Waiter { id: 0, waits }]
+}
+
+// Each waiter needs `need` of three others, picked at random.
+fn tangle(size: Size, need: Int) -> Snapshot {
+  var rng = random.new(1)
+  List.filled_by(size, id => {
+    others = List.filled_by(3, _ => (id + 1 + rng.below(size - 1)) % size)
+    Waiter { id, waits: :at_least(need, on_each(others)), cost: 1 + rng.below(9) }
+  })
+}
+
+// Groups of 16 that each need half of their group, which is hard on the exact search.
+fn quorums(size: Size) -> Snapshot {
+  List.filled_by(size, id => Waiter {
+    id,
+    waits: :at_least(8, on_each(List.filled_by(16, at => id / 16 * 16 + at))),
+  })
+}
+
+// Cores that come loose one at a time, which is the worst case for finding them.
+fn onion(size: Size) -> Snapshot {
+  List.filled_by(size, id => Waiter {
+    id,
+    waits: :all_of([
+      :on(id),
+      :any_of(on_each([max(id - 1, 0), min(id + 1, size - 1)][..min(id + 1, 2)])),
+    ]),
+  })
+}
+
+fn check(name: Str, waiters: Snapshot, cores: Int, canceled: Int?) {
+  start = Clock.monotonic()
+  report = analyze(waiters)
+  time = Clock.monotonic() - start
+  Console.print(
+    "{name}: {waiters.size} waiters, {report.cores.size} cores, {report.cancel.size} canceled for {report.cancel_cost}, {time.ms()} ms"
+  )
+
+  if report.cores.size != cores { panic("{name} should have {cores} cores") }
+  if canceled is some(count) and report.cancel.size != count {
+    panic("{name} should cancel {count}")
+  }
+
+  if report.free.size + report.cancel.size + report.after_cancel.size != waiters.size {
+    panic("{name} should account for every waiter")
+  }
+}
+
+fn main() {
+  scale = if Env.args() is [arg] {
+    arg.to_int() else panic("the scale is a whole number")
+  } else {
+    1
+  }
+
+  size = 100_000 * scale
+  check("chain", chain(size), 0, 0)
+  check("ring", ring(size), 1, 1)
+  check("two-way ring", two_way_ring(size), 1, size / 2)
+  check("pairs", pairs(size), size / 2, size / 2)
+  check("star", star(size), 1, 1)
+  check("deeply nested", deeply_nested(size), 1, 1)
+  check("any of three", tangle(size, 1), 1, 1)
+  check("two of three", tangle(size / 10, 2), 1, none)
+  check("all of three", tangle(size / 10, 3), 1, none)
+  check("quorums", quorums(160 * scale), 10 * scale, 80 * scale)
+  check("onion", onion(size / 100), size / 100, size / 100)
+}

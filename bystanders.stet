@@ -1,13 +1,13 @@
 // Explains what each stuck waiter outside the cores is caught behind.
 
-import ./circuit { Circuit }
 import ./progress { Progress }
 
 // A bystander, with positions in the snapshot in place of ids.
 pub data Trace { waiter: Size, blocked_by: List<Size>, nearest_core: Size }
 
-pub fn trace_bystanders(circuit: Circuit, progress: Progress, cores: [List<Size>]) -> List<Trace> {
-  var nearest_core = List<Size?>.filled(circuit.waiter_count, none), queue = Deque<Size>()
+pub fn trace_bystanders(progress: Progress, cores: [List<Size>]) -> List<Trace> {
+  waiter_count = progress.circuit.waiter_count
+  var nearest_core = List<Size?>.filled(waiter_count, none), queue = Deque<Size>()
   for core, members in cores {
     for member in members {
       nearest_core[member] = core
@@ -16,10 +16,10 @@ pub fn trace_bystanders(circuit: Circuit, progress: Progress, cores: [List<Size>
   }
 
   var bystanders = List<(Size, List<Size>)>()
-  var held_up_by = List.filled(circuit.waiter_count, List<Size>())
-  for waiter in 0..circuit.waiter_count {
+  var held_up_by = List.filled(waiter_count, List<Size>())
+  for waiter in 0..waiter_count {
     if progress.is_open[waiter] or nearest_core[waiter] is not none { continue }
-    blocked_by = blockers(circuit, progress, waiter)
+    blocked_by = blockers(progress, waiter)
     for blocker in blocked_by { held_up_by[blocker].push(waiter) }
     bystanders.push((waiter, blocked_by))
   }
@@ -42,12 +42,12 @@ pub fn trace_bystanders(circuit: Circuit, progress: Progress, cores: [List<Size>
 }
 
 // The stuck waiters that are named in the unmet parts of this waiter's condition.
-fn blockers(circuit: Circuit, progress: Progress, waiter: Size) -> List<Size> {
+fn blockers(progress: Progress, waiter: Size) -> List<Size> {
   var found = List<Size>(), unmet: List<Size> = [waiter]
   while unmet.pop() is some(gate) {
-    for input in circuit.gates[gate].inputs {
+    for input in progress.circuit.gates[gate].inputs {
       if progress.is_open[input] { continue }
-      if input < circuit.waiter_count { found.push(input) } else { unmet.push(input) }
+      if input < progress.circuit.waiter_count { found.push(input) } else { unmet.push(input) }
     }
   }
 

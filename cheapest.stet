@@ -1,11 +1,9 @@
 // Finds the very cheapest way to free a small core, by branch and bound.
 
-import ./circuit { Circuit }
 import ./progress { Progress }
 import ./stuck { Cost }
 
 type Search {
-  circuit: read Circuit,
   costs: [Cost],
   chosen: List<Size>,
   best: List<Size>?,
@@ -17,19 +15,20 @@ type Search {
 // Returns the cheapest members whose canceling frees the core, or none if those cost `cost_to_beat`
 // or more. The members have to be in order of cost. It leaves `progress` as it found it.
 pub fn find_cheaper(
-  circuit: Circuit,
   edit progress: Progress,
   members: [Size],
   costs: [Cost],
   cost_to_beat: i128,
 ) -> List<Size>? {
-  var search = Search { circuit, costs, chosen: [], best: none, cost_to_beat, members }
+  var search = Search { costs, chosen: [], best: none, cost_to_beat, members }
   search.extend(edit progress, members, 0)
   search.best
 }
 
 // Tries each way to add some of the candidates to those that are chosen.
 fn Search.extend(edit self, edit progress: Progress, candidates: [Size], spent: i128) {
+  from constants  // Neither the search nor the progress keeps a borrow of the other's.
+
   if @members.all(member => progress.is_open[member]) {
     (@best, @cost_to_beat) = (@chosen, spent)
     return
@@ -44,17 +43,17 @@ fn Search.extend(edit self, edit progress: Progress, candidates: [Size], spent: 
     if cost >= @cost_to_beat or not @is_enough(edit progress, candidates[at..]) { return }
 
     @chosen.push(candidate)
-    progress.force(@circuit, [candidate])
+    progress.force([candidate])
     @extend(edit progress, candidates[at + 1..], cost)
-    progress.rewind(@circuit, mark)
+    progress.rewind(mark)
     _ = @chosen.pop()
   }
 }
 
 fn Search.is_enough(self, edit progress: Progress, candidates: [Size]) -> Bool {
   mark = progress.order.size
-  progress.force(@circuit, candidates)
+  progress.force(candidates)
   is_free = @members.all(member => progress.is_open[member])
-  progress.rewind(@circuit, mark)
+  progress.rewind(mark)
   is_free
 }

@@ -15,24 +15,27 @@ pub data Cores {
   isolated: Circuit,
 }
 
-pub fn find_cores(circuit: Circuit, start: Progress) -> Cores {
-  var isolated = copy circuit, progress = copy start
+pub fn find_cores(start: Progress) -> Cores {
+  var labels = component_labels(start), open_before = start.order.size
+  var isolated = isolate(start.circuit, labels)
   loop {
-    labels = component_labels(isolated, progress)
-    open_before = progress.order.size
-    isolated = isolate(isolated, labels)
     progress = Progress(isolated)
     if progress.order.size == open_before {
-      return Cores { members: stuck_waiters_by_label(isolated, progress, labels), isolated }
+      members = stuck_waiters_by_label(progress, labels)
+      return Cores { members, isolated }
     }
+
+    (labels, open_before) = (component_labels(progress), progress.order.size)
+    isolated = isolate(isolated, labels)
   }
 }
 
 // An open gate waits on nothing, so it's a component by itself.
-fn component_labels(circuit: Circuit, progress: Progress) -> List<u32> {
-  waits = Graph.filled_by(circuit.gates.size, (edit edges, gate) => {
+fn component_labels(progress: Progress) -> List<u32> {
+  gates = progress.circuit.gates
+  waits = Graph.filled_by(gates.size, (edit edges, gate) => {
     if not progress.is_open[gate] {
-      for input in circuit.gates[gate].inputs { edges.add(input) }
+      for input in gates[gate].inputs { edges.add(input) }
     }
   })
 
@@ -52,9 +55,9 @@ fn isolate(circuit: Circuit, labels: [u32]) -> Circuit {
   Circuit(circuit.waiter_count, gates)
 }
 
-fn stuck_waiters_by_label(circuit: Circuit, progress: Progress, labels: [u32]) -> List<List<Size>> {
+fn stuck_waiters_by_label(progress: Progress, labels: [u32]) -> List<List<Size>> {
   var groups = Map<u32, List<Size>>()
-  for waiter in 0..circuit.waiter_count {
+  for waiter in 0..progress.circuit.waiter_count {
     if not progress.is_open[waiter] { groups.get_or_insert(labels[waiter], []).push(waiter) }
   }
 

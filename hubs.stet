@@ -1,15 +1,14 @@
 // Ranks a core's members by how many circles of waiting they're likely to be on, for their cost.
 
-import ./circuit { Circuit }
 import ./progress { Progress }
 import ./stuck { Cost }
 
 // For each gate, how many times it's waited on by gates that are still shut.
 pub type Demand { counts: List<Int> }
 
-pub fn Demand.new(circuit: Circuit, progress: Progress) -> Demand {
+pub fn Demand.new(progress: Progress) -> Demand {
   Demand {
-    counts: circuit.watchers.map(
+    counts: progress.circuit.watchers.map(
       watchers => watchers.count(watcher => not progress.is_open[watcher])
     ),
   }
@@ -23,7 +22,6 @@ fn is_better(a: Offer, b: Offer) -> Bool { (a.price, a.waiter) < (b.price, b.wai
 // it, but uses up the core's demand, so call it once for each core.
 pub fn Demand.rank_hubs(
   edit self,
-  circuit: Circuit,
   edit progress: Progress,
   members: [Size],
   costs: [Cost],
@@ -40,15 +38,15 @@ pub fn Demand.rank_hubs(
       offers.push(offer, is_better)
     } else {
       hubs.push(offer.waiter)
-      @cancel(circuit, edit progress, offer.waiter)
+      @cancel(edit progress, offer.waiter)
     }
   }
 
   // A member that was set aside still has to be canceled if its condition is impossible.
-  progress.rewind(circuit, mark)
-  progress.force(circuit, hubs)
+  progress.rewind(mark)
+  progress.force(hubs)
   hubs.extend(members.filter(member => not progress.is_open[member]))
-  progress.rewind(circuit, mark)
+  progress.rewind(mark)
   hubs
 }
 
@@ -60,13 +58,13 @@ fn Demand.offer(self, progress: Progress, waiter: Size, costs: [Cost]) -> Offer 
 
 // Cancels a waiter, and sets aside each gate that nobody waits on any more, since it's on no
 // circle.
-fn Demand.cancel(edit self, circuit: Circuit, edit progress: Progress, waiter: Size) {
+fn Demand.cancel(edit self, edit progress: Progress, waiter: Size) {
   var counted = progress.order.size
-  progress.force(circuit, [waiter])
+  progress.force([waiter])
   while counted < progress.order.size {
-    for input in circuit.gates[progress.order[counted]].inputs {
+    for input in progress.circuit.gates[progress.order[counted]].inputs {
       @counts[input] -= 1
-      if @counts[input] == 0 { progress.force(circuit, [input]) }
+      if @counts[input] == 0 { progress.force([input]) }
     }
 
     counted += 1

@@ -2,8 +2,9 @@
 
 import ./circuit { Circuit }
 
-// Between calls, every gate that can open has opened. Use it only with the circuit it started from.
+// Between calls, every gate that can open has opened.
 pub type Progress {
+  pub readonly circuit: read Circuit,
   pub readonly is_open: List<Bool>,
   // How many more inputs each gate needs. It goes below 0 for one that has more than enough.
   pub readonly missing: List<Int>,
@@ -14,51 +15,57 @@ pub type Progress {
 // Opens every gate that can open without help.
 pub fn Progress.new(circuit: Circuit) -> Progress {
   var progress = Progress {
+    circuit,
     is_open: List.filled(circuit.gates.size, false),
     missing: circuit.gates.map(gate => Int(gate.need)),
     order: [],
   }
 
+  var ready = List<Size>()
   for number, gate in circuit.gates {
-    if gate.need == 0 { progress.open(number) }
+    if gate.need == 0 { ready.push(number) }
   }
 
-  progress.spread(circuit, 0)
+  progress.force(ready)
   progress
 }
 
-// Opens these gates whatever they need, and then all that follows from that.
-pub fn Progress.force(edit self, circuit: Circuit, gates: [Size]) {
-  start = @order.size
+// Opens these gates whatever they need, and then all that follows from that. It returns the place
+// in the order where those that follow begin.
+pub fn Progress.force(edit self, gates: [Size]) -> ignorable Size {
+  var counted = @order.size
   for gate in gates {
-    if not @is_open[gate] { @open(gate) }
+    if not @is_open[gate] {
+      @is_open[gate] = true
+      @order.push(gate)
+    }
   }
 
-  @spread(circuit, start)
+  // The order doubles as the queue of gates whose watchers have yet to count them.
+  forced_end = @order.size
+  while counted < @order.size {
+    watchers = @circuit.watchers[@order[counted]]
+    for watcher in watchers {
+      @missing[watcher] -= 1
+      if @missing[watcher] <= 0 and not @is_open[watcher] {
+        @is_open[watcher] = true
+        @order.push(watcher)
+      }
+    }
+
+    counted += 1
+  }
+
+  forced_end
 }
 
 // Goes back to before an earlier `force`. The mark is the size that `order` had then.
-pub fn Progress.rewind(edit self, circuit: Circuit, mark: Size) {
-  while @order.size > mark and @order.pop() is some(gate) {
+pub fn Progress.rewind(edit self, mark: Size) {
+  require mark <= @order.size
+
+  while @order.size > mark {
+    gate = @order.remove(@order.size - 1)
     @is_open[gate] = false
-    for watcher in circuit.watchers[gate] { @missing[watcher] += 1 }
-  }
-}
-
-fn Progress.open(edit self, gate: Size) {
-  @is_open[gate] = true
-  @order.push(gate)
-}
-
-// Tells the watchers of each gate from `start` on in the order, which doubles as the queue.
-fn Progress.spread(edit self, circuit: Circuit, start: Size) {
-  var told = start
-  while told < @order.size {
-    for watcher in circuit.watchers[@order[told]] {
-      @missing[watcher] -= 1
-      if @missing[watcher] <= 0 and not @is_open[watcher] { @open(watcher) }
-    }
-
-    told += 1
+    for watcher in @circuit.watchers[gate] { @missing[watcher] += 1 }
   }
 }

@@ -1,6 +1,5 @@
 // Cuts a list of waiters to cancel down to those that are needed.
 
-import ./circuit { Circuit }
 import ./progress { Progress }
 
 // Returns some of the candidates, which free all the rest, and none of which is freed by the
@@ -8,25 +7,20 @@ import ./progress { Progress }
 //
 // This gives the same answer as trying to spare each candidate in turn, from the last. But it works
 // by halves, so that those trials share most of their work.
-pub fn prune(circuit: Circuit, edit progress: Progress, candidates: [Size]) -> List<Size> {
+pub fn prune(edit progress: Progress, candidates: [Size]) -> List<Size> {
   stuck = candidates.filter(waiter => not progress.is_open[waiter])
   if stuck.size <= 1 { return stuck }
 
   middle = stuck.size / 2
-  later = prune_given(circuit, edit progress, stuck[..middle], stuck[middle..])
-  earlier = prune_given(circuit, edit progress, later, stuck[..middle])
+  later = prune_given(edit progress, stuck[..middle], stuck[middle..])
+  earlier = prune_given(edit progress, later, stuck[..middle])
   earlier + later
 }
 
-fn prune_given(
-  circuit: Circuit,
-  edit progress: Progress,
-  canceled: [Size],
-  candidates: [Size],
-) -> List<Size> {
+fn prune_given(edit progress: Progress, canceled: [Size], candidates: [Size]) -> List<Size> {
   mark = progress.order.size
-  progress.force(circuit, canceled)
-  needed = prune(circuit, edit progress, candidates)
-  progress.rewind(circuit, mark)
+  progress.force(canceled)
+  needed = prune(edit progress, candidates)
+  progress.rewind(mark)
   needed
 }

@@ -67,8 +67,8 @@ pub fn analyze<Id: Key + Copy + Owned>(waiters: [Waiter<Id>], exact_up_to: Size 
   circuit = compile(waiters)
   var progress = Progress(circuit)
   free = ids_of(waiters, progress.order)
-  cores = find_cores(circuit, progress)
-  bystanders = trace_bystanders(circuit, progress, cores.members).map(trace => Bystander {
+  cores = find_cores(progress)
+  bystanders = trace_bystanders(progress, cores.members).map(trace => Bystander {
     id: waiters[trace.waiter].id,
     blocked_by: ids_of(waiters, trace.blocked_by),
     nearest_core: trace.nearest_core,
@@ -76,8 +76,7 @@ pub fn analyze<Id: Key + Copy + Owned>(waiters: [Waiter<Id>], exact_up_to: Size 
 
   costs = waiters.map(waiter => waiter.cost)
   victims = choose_victims(cores, costs, exact_up_to).sorted()
-  first_freed = progress.order.size + victims.size
-  progress.force(circuit, victims)
+  first_freed = progress.force(victims)
   if progress.is_open[..waiters.size].has(false) { panic("canceling the victims frees everyone") }
 
   Report {

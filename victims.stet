@@ -2,7 +2,6 @@
 // members are canceled, whatever happens outside it.
 
 import ./cheapest { find_cheaper }
-import ./circuit { Circuit }
 import ./cores { Cores }
 import ./hubs { Demand }
 import ./progress { Progress }
@@ -11,15 +10,13 @@ import ./stuck { Cost }
 
 // Returns waiters whose canceling frees every core, and none that can be spared.
 pub fn choose_victims(cores: Cores, costs: [Cost], exact_up_to: Size) -> List<Size> {
-  circuit = cores.isolated
-  var progress = Progress(circuit), proposed = List<Size>()
-  var demand = Demand(circuit, progress)
+  var progress = Progress(cores.isolated), proposed = List<Size>()
+  var demand = Demand(progress)
   for core in cores.members {
     members = core.sorted_by(member => costs[member])
-    var best = estimate(circuit, edit progress, edit demand, members, costs)
+    var best = estimate(edit progress, edit demand, members, costs)
     if members.size <= exact_up_to
-        and find_cheaper(circuit, edit progress, members, costs, total_cost(best, costs))
-          is some(cheaper) {
+        and find_cheaper(edit progress, members, costs, total_cost(best, costs)) is some(cheaper) {
       best = cheaper
     }
 
@@ -27,13 +24,12 @@ pub fn choose_victims(cores: Cores, costs: [Cost], exact_up_to: Size) -> List<Si
   }
 
   // Even the cheapest set may hold a needless waiter, if that one costs nothing.
-  prune(circuit, edit progress, proposed)
+  prune(edit progress, proposed)
 }
 
 // The better of two quick answers for a core, whose members are in order of cost. The first is
 // right whenever the cheapest member is enough, and the second suits a tangle.
 fn estimate(
-  circuit: Circuit,
   edit progress: Progress,
   edit demand: Demand,
   members: [Size],
@@ -41,9 +37,9 @@ fn estimate(
 ) -> List<Size> {
   if members.size == 1 { return members }
 
-  by_cost = prune(circuit, edit progress, members)
-  hubs = demand.rank_hubs(circuit, edit progress, members, costs)
-  by_hubs = prune(circuit, edit progress, hubs)
+  by_cost = prune(edit progress, members)
+  hubs = demand.rank_hubs(edit progress, members, costs)
+  by_hubs = prune(edit progress, hubs)
   if total_cost(by_hubs, costs) < total_cost(by_cost, costs) { by_hubs } else { by_cost }
 }
 

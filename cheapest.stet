@@ -28,6 +28,7 @@ pub fn find_cheaper(
 // Tries each way to add some of the candidates to those that are chosen.
 fn Search.extend(edit self, edit progress: Progress, candidates: [Size], spent: i128) {
   from constants  // Neither the search nor the progress keeps a borrow of the other's.
+  decreases candidates.size
 
   if @members.all(member => progress.is_open[member]) {
     (@best, @cost_to_beat) = (@chosen, spent)
@@ -44,6 +45,8 @@ fn Search.extend(edit self, edit progress: Progress, candidates: [Size], spent: 
 
     @chosen.push(candidate)
     progress.force([candidate])
+
+    // allow(deep-input): It's no deeper than the core is large, which `exact_up_to` limits.
     @extend(edit progress, candidates[at + 1..], cost)
     progress.rewind(mark)
     _ = @chosen.pop()

@@ -2,6 +2,7 @@
 // enough of its inputs have. The first gates stand for the waiters, in the snapshot's order, and
 // the inner gates after them stand for the conditions that are nested inside those.
 
+import ./gates { is_wired }
 import ./stuck { Condition, Problem, Waiter }
 
 // An input that's listed twice counts twice.
@@ -13,11 +14,45 @@ pub type Circuit {
   // For each gate, the gates that have it as an input, once for each time that they list it.
   pub readonly watchers: List<List<Size>>,
 }
+  claim @waiter_count <= @gates.size and @watchers.size == @gates.size and is_wired(@gates)
+  claim every input in 0..@gates.size {
+    every watcher in 0..@gates.size {
+      @watchers[input].count_of(watcher) == @gates[watcher].inputs.count_of(input)
+    }
+  }
 
 pub fn Circuit.new(waiter_count: Size, take gates: List<Gate>) -> Circuit {
+  require waiter_count <= gates.size
+  claim result.waiter_count == waiter_count and result.gates == old gates
+
   var watchers = List.filled(gates.size, List<Size>())
   for watcher, gate in gates {
-    for input in gate.inputs { watchers[input].push(watcher) }
+    invariant watchers.size == gates.size
+    invariant every other in 0..watcher {
+      every input in gates[other].inputs { input < gates.size }
+    }
+
+    invariant every watched in 0..gates.size {
+      every other in 0..gates.size {
+        watchers[watched].count_of(other)
+          == if other < watcher { gates[other].inputs.count_of(watched) } else { 0 }
+      }
+    }
+
+    spec before = watchers
+    for at, input in gate.inputs {
+      invariant watchers.size == gates.size
+        and every done in gate.inputs[..at] { done < gates.size }
+      invariant every watched in 0..gates.size {
+        every other in 0..gates.size {
+          watchers[watched].count_of(other)
+            == before[watched].count_of(other)
+              + if other == watcher { gate.inputs[..at].count_of(watched) } else { 0 }
+        }
+      }
+
+      watchers[input].push(watcher)
+    }
   }
 
   Circuit { waiter_count, gates, watchers }

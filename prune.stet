@@ -8,6 +8,8 @@ import ./progress { Progress }
 // This gives the same answer as trying to spare each candidate in turn, from the last. But it works
 // by halves, so that those trials share most of their work.
 pub fn prune(edit progress: Progress, candidates: [Size]) -> List<Size> {
+  decreases (candidates.size, 0)
+
   stuck = candidates.filter(waiter => not progress.is_open[waiter])
   if stuck.size <= 1 { return stuck }
 
@@ -18,8 +20,12 @@ pub fn prune(edit progress: Progress, candidates: [Size]) -> List<Size> {
 }
 
 fn prune_given(edit progress: Progress, canceled: [Size], candidates: [Size]) -> List<Size> {
+  decreases (candidates.size, 1)
+
   mark = progress.order.size
   progress.force(canceled)
+
+  // allow(deep-input): Each level halves the candidates.
   needed = prune(edit progress, candidates)
   progress.rewind(mark)
   needed

@@ -1,0 +1,44 @@
+// The terms in which claims speak of a circuit's gates. Nothing here is compiled.
+
+import ./circuit { Gate }
+
+// How many of these inputs are open.
+pub spec fn supply(inputs: [Size], open: [Size]) -> Int { inputs.count(input => open.has(input)) }
+
+pub spec fn is_supplied(gate: Gate, open: [Size]) -> Bool { supply(gate.inputs, open) >= gate.need }
+
+// No other gate can open.
+pub spec fn is_settled(gates: [Gate], open: [Size]) -> Bool {
+  every number in 0..gates.size { open.has(number) or not is_supplied(gates[number], open) }
+}
+
+// The gate at this place in the order is supplied by those before it.
+pub spec fn is_earned(gates: [Gate], order: [Size], at: Int) -> Bool {
+  0 <= at < order.size and order[at] < gates.size and is_supplied(gates[order[at]], order[..at])
+}
+
+pub spec fn is_wired(gates: [Gate]) -> Bool {
+  every gate in gates {
+    every input in gate.inputs { input < gates.size }
+  }
+}
+
+pub proof fn count_grows<T: Exact>(items: [T], strict: fn(T) -> Bool, loose: fn(T) -> Bool) {
+  require every item in items {
+    if strict(item) { loose(item) }
+  }
+
+  claim items.count(strict) <= items.count(loose)
+}
+
+pub proof fn supply_grows(inputs: [Size], fewer: [Size], more: [Size]) {
+  require every gate in fewer { more.has(gate) }
+  claim supply(inputs, fewer) <= supply(inputs, more)
+
+  count_grows(inputs, input => fewer.has(input), input => more.has(input))
+}
+
+pub proof fn supply_of_one_more(inputs: [Size], order: [Size], at: Int) {
+  require 0 <= at < order.size and not order[..at].has(order[at])
+  claim supply(inputs, order[..at + 1]) == supply(inputs, order[..at]) + inputs.count_of(order[at])
+}

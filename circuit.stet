@@ -2,8 +2,9 @@
 // enough of its inputs have. The first gates stand for the waiters, in the snapshot's order, and
 // the inner gates after them stand for the conditions that are nested inside those.
 
+import ./encoding { encodes, gate_encodes, inputs_encode, is_circuit_of, is_waiter }
 import ./gates { is_wired }
-import ./stuck { Condition, Problem, Waiter }
+import ./stuck { Condition, Problem, Waiter, has_unique_ids, is_well_formed, names_only }
 
 // An input that's listed twice counts twice.
 pub data Gate { need: Size, inputs: List<Size> }
@@ -63,32 +64,98 @@ type Source<Id> { condition: read Condition<Id>, owner: Size }
 
 // This keeps a queue and doesn't recurse, so that no depth of nesting can overflow the stack.
 pub fn compile<Id: Key + Copy + Owned>(waiters: [Waiter<Id>]) -> Circuit fails Problem<Id> {
-  positions = positions_of(waiters)
-  var sources = List<Source<Id>>(), gates = List<Gate>()
-  for owner, waiter in waiters { sources.push(Source { condition: waiter.waits, owner }) }
-
-  while gates.size < sources.size {
-    Source { condition, owner } = sources[gates.size]
-    var inputs = List<Size>()
-    if condition is :on(id) { inputs.push(look_up(positions, waiters[owner].id, id)) }
-    for part in parts_of(condition) {
-      if part is :on(id) {
-        inputs.push(look_up(positions, waiters[owner].id, id))
-      } else {
-        inputs.push(sources.size)
-        sources.push(Source { condition: part, owner })
-      }
-    }
-
-    gates.push(Gate { need: need_of(condition), inputs })
+  claim if is_well_formed(waiters) { succeeds }
+  claim if succeeds {
+    result.waiter_count == waiters.size and is_circuit_of(waiters, result.gates)
   }
 
+  positions = positions_of(waiters)
+  var sources = List<Source<Id>>(), gates = List<Gate>()
+  for owner, waiter in waiters {
+    invariant sources.size == owner
+      and every at in 0..owner { identical(sources[at].condition, waiters[at].waits) }
+
+    sources.push(Source { condition: waiter.waits, owner })
+  }
+
+  while gates.size < sources.size {
+    invariant waiters.size <= sources.size and gates.size <= sources.size
+    invariant every at, waiter in waiters { identical(sources[at].condition, waiter.waits) }
+    invariant every number, gate in gates {
+      gate_encodes(waiters, meanings_of(sources), number, gate)
+    }
+
+    invariant if is_well_formed(waiters) {
+      every source in sources { names_only(source.condition, waiters) }
+    }
+
+    spec before = sources
+    gate = make_gate(waiters, positions, edit sources, gates.size)
+    prove every number, earlier in gates {
+      gate_encodes(waiters, meanings_of(sources), number, earlier)
+    } by {
+      prove gate_encodes(waiters, meanings_of(before), number, earlier)
+    }
+
+    gates.push(gate)
+  }
+
+  prove encodes(waiters, meanings_of(sources), gates)
   Circuit.new(waiters.size, gates)
 }
 
+// Makes the gate with this number, and queues the conditions that are nested in it.
+fn make_gate<Id: Key + Copy + Owned>(
+  waiters: [Waiter<Id>],
+  positions: Map<Id, Size>,
+  edit sources: List<Source<Id>>,
+  number: Size,
+) -> Gate fails Problem<Id> {
+  proved require is_index_of(waiters, positions)
+    and waiters.size <= sources.size
+    and number < sources.size
+  claim sources.size >= old sources.size
+    and every at, source in old sources { identical(sources[at].condition, source.condition) }
+  claim if succeeds { gate_encodes(waiters, meanings_of(sources), number, result) }
+  claim if names_only((old sources)[number].condition, waiters) {
+    succeeds
+      and every at in old sources.size..sources.size { names_only(sources[at].condition, waiters) }
+  }
+
+  Source { condition, owner } = sources[number]
+  if condition is :on(id) {
+    return Gate { need: 1, inputs: [look_up(positions, waiters[owner].id, id)] }
+  }
+
+  parts = parts_of(condition)
+  var inputs = List<Size>()
+  for done, part in parts {
+    invariant sources.size >= old sources.size
+      and every at, source in old sources { identical(sources[at].condition, source.condition) }
+    invariant inputs_encode(waiters, meanings_of(sources), number, inputs, parts[..done])
+    invariant if names_only(condition, waiters) {
+      every at in old sources.size..sources.size { names_only(sources[at].condition, waiters) }
+    }
+
+    if part is :on(id) {
+      inputs.push(look_up(positions, waiters[owner].id, id))
+    } else {
+      inputs.push(sources.size)
+      sources.push(Source { condition: part, owner })
+    }
+  }
+
+  Gate { need: need_of(condition), inputs }
+}
+
 fn positions_of<Id: Key + Copy + Owned>(waiters: [Waiter<Id>]) -> Map<Id, Size> fails Problem<Id> {
+  claim succeeds == has_unique_ids(waiters)
+  claim if succeeds { is_index_of(waiters, result) }
+
   var positions = Map<Id, Size>()
   for position, waiter in waiters {
+    invariant is_index_of(waiters[..position], positions) and has_unique_ids(waiters[..position])
+
     if positions.put(waiter.id, position) is not none { fail :duplicate(waiter.id) }
   }
 
@@ -115,4 +182,13 @@ fn need_of<Id>(condition: Condition<Id>) -> Size {
     // Any count under 0 is as good as 0, and any that's too high is as impossible as the next.
     :at_least(count, parts) => count.clamp(0, parts.size + 1)
   }
+}
+
+spec fn is_index_of<Id: Key>(waiters: [Waiter<Id>], positions: Map<Id, Size>) -> Bool {
+  (every at, waiter in waiters { positions.get(waiter.id) == at })
+    and every id, at in positions { is_waiter(waiters, at, id) }
+}
+
+spec fn meanings_of<Id>(sources: [Source<Id>]) -> [Condition<Id>] {
+  sources.map(source => source.condition)
 }

@@ -5,6 +5,7 @@ pub module
 import ./bystanders { trace_bystanders }
 import ./circuit { compile }
 import ./cores { find_cores }
+import ./encoding { earned_gates_release, ids_among, shut_gate_is_stuck }
 import ./progress { Progress }
 import ./victims { choose_victims, total_cost }
 
@@ -64,9 +65,29 @@ pub data Report<Id> {
 // up in that limit can double the time that takes. A larger core gets a heuristic's answer.
 pub fn analyze<Id: Key + Copy + Owned>(waiters: [Waiter<Id>], exact_up_to: Size = 16) -> Report<Id>
     fails Problem<Id> {
+  claim if is_well_formed(waiters) { succeeds }
+
+  // Everyone who is called free comes in an order that shows their condition being met.
+  claim if succeeds { is_release_order(waiters, [], result.free) }
+
+  // No such order includes anyone else.
+  claim if succeeds {
+    every waiter in waiters {
+      result.free.has(waiter.id) or is_stuck(waiters, [], waiter.id)
+    }
+  }
+
   circuit = compile(waiters)
   var progress = Progress(circuit)
   free = ids_of(waiters, progress.order)
+  proof earned_gates_release(waiters, circuit.gates, progress.order, 0, [])
+  prove progress.order[0..] == progress.order
+  prove every at in 0..waiters.size {
+    if not progress.is_open[at] { is_stuck(waiters, [], waiters[at].id) }
+  } by {
+    shut_gate_is_stuck(waiters, circuit.gates, progress.order, [], at)
+  }
+
   cores = find_cores(progress)
   bystanders = trace_bystanders(progress, cores.members).map(trace => Bystander {
     id: waiters[trace.waiter].id,
@@ -91,10 +112,63 @@ pub fn analyze<Id: Key + Copy + Owned>(waiters: [Waiter<Id>], exact_up_to: Size 
 
 // The ids of the waiters among these gates.
 fn ids_of<Id: Key + Copy + Owned>(waiters: [Waiter<Id>], gates: [Size]) -> List<Id> {
+  claim result == ids_among(waiters, gates)
+
   var ids = List<Id>()
-  for gate in gates {
+  for done, gate in gates {
+    invariant ids == ids_among(waiters, gates[..done])
+
     if gate < waiters.size { ids.push(waiters[gate].id) }
   }
 
   ids
+}
+
+// The claims above are written in terms of these definitions, which are never compiled.
+
+pub spec fn is_met<Id: Key>(condition: Condition<Id>, released: [Id]) -> Bool {
+  match condition {
+    :nothing => true
+    :on(id) => released.has(id)
+    :all_of(parts) => every part in parts { is_met(part, released) }
+    :any_of(parts) => any part in parts { is_met(part, released) }
+    :at_least(count, parts) => parts.count(part => is_met(part, released)) >= count
+  }
+}
+
+// Each waiter in the order has its condition met by the given waiters and those before it.
+pub spec fn is_release_order<Id: Key>(waiters: [Waiter<Id>], given: [Id], order: [Id]) -> Bool {
+  every at, id in order {
+    any waiter in waiters {
+      waiter.id == id and is_met(waiter.waits, given + order[..at])
+    }
+  }
+}
+
+// No order includes this waiter, even if the given ones are released.
+pub spec fn is_stuck<Id: Key>(waiters: [Waiter<Id>], given: [Id], id: Id) -> Bool {
+  every order: List<Id> {
+    if is_release_order(waiters, given, order) { not order.has(id) }
+  }
+}
+
+pub spec fn has_unique_ids<Id: Key>(waiters: [Waiter<Id>]) -> Bool {
+  every later in 0..waiters.size {
+    every earlier in 0..later { waiters[earlier].id != waiters[later].id }
+  }
+}
+
+// Everyone that the condition names is in the snapshot.
+pub spec fn names_only<Id: Key>(condition: Condition<Id>, waiters: [Waiter<Id>]) -> Bool {
+  match condition {
+    :nothing => true
+    :on(id) => any waiter in waiters { waiter.id == id }
+    :all_of(parts) | :any_of(parts) | :at_least(_, parts) => every part in parts {
+      names_only(part, waiters)
+    }
+  }
+}
+
+pub spec fn is_well_formed<Id: Key>(waiters: [Waiter<Id>]) -> Bool {
+  has_unique_ids(waiters) and every waiter in waiters { names_only(waiter.waits, waiters) }
 }

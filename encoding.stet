@@ -1,0 +1,298 @@
+// What it means for a circuit to stand for a snapshot, and how facts about its gates carry over to
+// the waiters. Nothing here is compiled.
+
+import ./circuit { Gate }
+import ./gates { count_grows, is_earned, is_settled, is_supplied }
+import ./stuck { Condition, Waiter, has_unique_ids, is_met, is_release_order, is_stuck }
+
+pub spec fn is_circuit_of<Id: Key>(waiters: [Waiter<Id>], gates: [Gate]) -> Bool {
+  has_unique_ids(waiters)
+    and any meanings: List<Condition<Id>> { encodes(waiters, meanings, gates) }
+}
+
+// Each gate stands for the condition at its own position in `meanings`.
+pub spec fn encodes<Id: Key>(
+  waiters: [Waiter<Id>],
+  meanings: [Condition<Id>],
+  gates: [Gate],
+) -> Bool {
+  waiters.size <= gates.size
+    and meanings.size == gates.size
+    and (every at, waiter in waiters { identical(meanings[at], waiter.waits) })
+    and every number, gate in gates { gate_encodes(waiters, meanings, number, gate) }
+}
+
+pub spec fn gate_encodes<Id: Key>(
+  waiters: [Waiter<Id>],
+  meanings: [Condition<Id>],
+  number: Int,
+  gate: Gate,
+) -> Bool {
+  if not 0 <= number < meanings.size { return false }
+
+  match meanings[number] {
+    :nothing => gate.need == 0
+    :on(id) => gate.need == 1 and gate.inputs.size == 1 and is_waiter(waiters, gate.inputs[0], id)
+    :all_of(parts) =>
+      gate.need == parts.size and inputs_encode(waiters, meanings, number, gate.inputs, parts)
+    :any_of(parts) =>
+      gate.need == 1 and inputs_encode(waiters, meanings, number, gate.inputs, parts)
+    :at_least(count, parts) => gate.need == max(0, min(count, parts.size + 1))
+      and inputs_encode(waiters, meanings, number, gate.inputs, parts)
+  }
+}
+
+pub spec fn is_waiter<Id: Key>(waiters: [Waiter<Id>], gate: Int, id: Id) -> Bool {
+  0 <= gate < waiters.size and waiters[gate].id == id
+}
+
+// An inner gate comes after the gate that it's an input of, so induction can go by their numbers.
+pub spec fn inputs_encode<Id: Key>(
+  waiters: [Waiter<Id>],
+  meanings: [Condition<Id>],
+  number: Int,
+  inputs: [Size],
+  parts: [Condition<Id>],
+) -> Bool {
+  inputs.size == parts.size and every at, input in inputs {
+    if parts[at] is :on(id) {
+      is_waiter(waiters, input, id)
+    } else {
+      max(waiters.size, number + 1) <= input < meanings.size
+        and identical(meanings[input], parts[at])
+    }
+  }
+}
+
+// The ids of the waiters among these gates.
+pub spec fn ids_among<Id: Key>(waiters: [Waiter<Id>], gates: [Size]) -> [Id] {
+  claim every gate in gates { gate >= waiters.size or result.has(waiters[gate].id) }
+  claim every id in result {
+    any gate in gates { is_waiter(waiters, gate, id) }
+  }
+
+  last = gates.last() else return []
+  earlier = ids_among(waiters, gates[..gates.size - 1])
+  if last < waiters.size { earlier + [waiters[last].id] } else { earlier }
+}
+
+// Whether an input counts as met, when these waiters are released.
+spec fn counts<Id: Key>(
+  waiters: [Waiter<Id>],
+  meanings: [Condition<Id>],
+  input: Size,
+  released: [Id],
+) -> Bool {
+  if input < waiters.size {
+    released.has(waiters[input].id)
+  } else {
+    input < meanings.size and is_met(meanings[input], released)
+  }
+}
+
+proof fn counts_match<A: Exact, B: Exact>(xs: [A], ys: [B], f: fn(A) -> Bool, g: fn(B) -> Bool) {
+  require xs.size == ys.size and every at in 0..xs.size { f(xs[at]) == g(ys[at]) }
+  claim xs.count(f) == ys.count(g)
+}
+
+// A condition is met exactly when enough of its gate's inputs count.
+proof fn met_by_inputs<Id: Key>(
+  waiters: [Waiter<Id>],
+  meanings: [Condition<Id>],
+  number: Int,
+  gate: Gate,
+  released: [Id],
+) {
+  require gate_encodes(waiters, meanings, number, gate)
+  claim is_met(meanings[number], released)
+    == (gate.inputs.count(input => counts(waiters, meanings, input, released)) >= gate.need)
+
+  if meanings[number] is :all_of(parts) | :any_of(parts) | :at_least(_, parts) {
+    counts_match(
+      gate.inputs,
+      parts,
+      input => counts(waiters, meanings, input, released),
+      part => is_met(part, released),
+    )
+  }
+}
+
+// A gate that's earned has a condition that's met by the waiters before it.
+proof fn earned_is_met<Id: Key>(
+  waiters: [Waiter<Id>],
+  meanings: [Condition<Id>],
+  gates: [Gate],
+  order: [Size],
+  at: Int,
+  released: [Id],
+) {
+  require encodes(waiters, meanings, gates) and is_earned(gates, order, at)
+  require every before in 0..at {
+    if order[before] < waiters.size {
+      released.has(waiters[order[before]].id)
+    } else {
+      is_earned(gates, order, before)
+    }
+  }
+
+  claim is_met(meanings[order[at]], released)
+  decreases at
+
+  prove every before in 0..at { counts(waiters, meanings, order[before], released) } by {
+    if order[before] >= waiters.size {
+      earned_is_met(waiters, meanings, gates, order, before, released)
+    }
+  }
+
+  gate = gates[order[at]]
+  count_grows(
+    gate.inputs,
+    input => order[..at].has(input),
+    input => counts(waiters, meanings, input, released),
+  )
+  met_by_inputs(waiters, meanings, order[at], gate, released)
+}
+
+// The waiters in an order of gates can proceed in that order, from where its gates are all earned.
+pub proof fn earned_gates_release<Id: Key>(
+  waiters: [Waiter<Id>],
+  gates: [Gate],
+  order: [Size],
+  start: Int,
+  given: [Id],
+) {
+  require is_circuit_of(waiters, gates) and 0 <= start <= order.size
+  require every at in 0..start {
+    if order[at] < waiters.size {
+      given.has(waiters[order[at]].id)
+    } else {
+      is_earned(gates, order, at)
+    }
+  }
+
+  require every at in start..order.size { is_earned(gates, order, at) }
+  claim is_release_order(waiters, given, ids_among(waiters, order[start..]))
+  decreases order.size
+
+  if order.size == start { return }
+
+  last = order.size - 1
+  earlier = ids_among(waiters, order[start..last])
+  prove every at in 0..last { order[..last][..at] == order[..at] }
+  earned_gates_release(waiters, gates, order[..last], start, given)
+  prove order[..last][start..] == order[start..last]
+    and order[start..][..last - start] == order[start..last]
+  if order[last] < waiters.size {
+    waiter = waiters[order[last]]
+    prove every at in start..last { order[at] == order[start..last][at - start] }
+    prove every meanings: List<Condition<Id>> {
+      if encodes(waiters, meanings, gates) { is_met(waiter.waits, given + earlier) }
+    } by {
+      earned_is_met(waiters, meanings, gates, order, last, given + earlier)
+    }
+
+    one_more_proceeds(waiters, given, earlier, order[last])
+  }
+}
+
+proof fn one_more_proceeds<Id: Key>(waiters: [Waiter<Id>], given: [Id], order: [Id], next: Size) {
+  require next < waiters.size and is_release_order(waiters, given, order)
+  require is_met(waiters[next].waits, given + order)
+  claim is_release_order(waiters, given, order + [waiters[next].id])
+
+  prove every at in 0..=order.size { (order + [waiters[next].id])[..at] == order[..at] }
+}
+
+// Once no other gate can open, any condition that's met by open waiters has an open gate.
+proof fn met_is_open<Id: Key>(
+  waiters: [Waiter<Id>],
+  meanings: [Condition<Id>],
+  gates: [Gate],
+  open: [Size],
+  number: Size,
+  released: [Id],
+) {
+  require encodes(waiters, meanings, gates) and is_settled(gates, open) and number < gates.size
+  require every at in 0..waiters.size {
+    if released.has(waiters[at].id) { open.has(at) }
+  }
+
+  claim if is_met(meanings[number], released) { open.has(number) }
+  decreases gates.size - number
+
+  if meanings[number] is :nothing { return }
+
+  gate = gates[number]
+  prove gate_encodes(waiters, meanings, number, gate)
+  prove every input in gate.inputs {
+    if counts(waiters, meanings, input, released) { open.has(input) }
+  } by {
+    if input >= waiters.size { met_is_open(waiters, meanings, gates, open, input, released) }
+  }
+
+  count_grows(
+    gate.inputs,
+    input => counts(waiters, meanings, input, released),
+    input => open.has(input),
+  )
+  met_by_inputs(waiters, meanings, number, gate, released)
+}
+
+// No order of waiters gets past a set of open gates that's settled.
+proof fn order_stays_open<Id: Key>(
+  waiters: [Waiter<Id>],
+  gates: [Gate],
+  open: [Size],
+  given: [Id],
+  order: [Id],
+  size: Int,
+) {
+  require is_circuit_of(waiters, gates) and is_settled(gates, open)
+  require every at in 0..waiters.size {
+    if given.has(waiters[at].id) { open.has(at) }
+  }
+
+  require is_release_order(waiters, given, order) and 0 <= size <= order.size
+  claim every at in 0..waiters.size {
+    if order[..size].has(waiters[at].id) { open.has(at) }
+  }
+
+  decreases size
+
+  if size == 0 { return }
+
+  order_stays_open(waiters, gates, open, given, order, size - 1)
+  released = given + order[..size - 1]
+  prove every at in 0..waiters.size {
+    if waiters[at].id == order[size - 1] { open.has(at) }
+  } by {
+    prove is_met(waiters[at].waits, released)
+    prove every meanings: List<Condition<Id>> {
+      if encodes(waiters, meanings, gates) { open.has(at) }
+    } by {
+      met_is_open(waiters, meanings, gates, open, at, released)
+    }
+  }
+}
+
+pub proof fn shut_gate_is_stuck<Id: Key>(
+  waiters: [Waiter<Id>],
+  gates: [Gate],
+  open: [Size],
+  given: [Id],
+  shut: Size,
+) {
+  require is_circuit_of(waiters, gates) and is_settled(gates, open)
+  require every at in 0..waiters.size {
+    if given.has(waiters[at].id) { open.has(at) }
+  }
+
+  require shut < waiters.size and not open.has(shut)
+  claim is_stuck(waiters, given, waiters[shut].id)
+
+  prove every order: List<Id> {
+    if is_release_order(waiters, given, order) { not order.has(waiters[shut].id) }
+  } by {
+    order_stays_open(waiters, gates, open, given, order, order.size)
+  }
+}

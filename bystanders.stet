@@ -6,6 +6,10 @@ import ./progress { Progress }
 pub data Trace { waiter: Size, blocked_by: List<Size>, nearest_core: Size }
 
 pub fn trace_bystanders(progress: Progress, cores: [List<Size>]) -> List<Trace> {
+  claim every trace in result {
+    trace.waiter < progress.circuit.waiter_count and not progress.is_open[trace.waiter]
+  }
+
   waiter_count = progress.circuit.waiter_count
   var nearest_core = List<Size?>.filled(waiter_count, none), queue = Deque<Size>()
   for core, members in cores {
@@ -18,6 +22,8 @@ pub fn trace_bystanders(progress: Progress, cores: [List<Size>]) -> List<Trace> 
   var bystanders = List<(Size, List<Size>)>()
   var held_up_by = List.filled(waiter_count, List<Size>())
   for waiter in 0..waiter_count {
+    invariant every found in bystanders { found.0 < waiter_count and not progress.is_open[found.0] }
+
     if progress.is_open[waiter] or nearest_core[waiter] is not none { continue }
     blocked_by = blockers(progress, waiter)
     for blocker in blocked_by { held_up_by[blocker].push(waiter) }

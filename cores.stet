@@ -6,6 +6,7 @@
 
 import graph { Graph }
 import ./circuit { Circuit, Gate }
+import ./gates { is_looser, is_looser_gate, is_supplied, stays_shut, supply_of_some }
 import ./progress { Progress }
 
 pub data Cores {
@@ -16,9 +17,19 @@ pub data Cores {
 }
 
 pub fn find_cores(start: Progress) -> Cores {
+  claim is_looser(result.isolated.gates, start.circuit.gates)
+  claim every core in result.members {
+    every member in core {
+      member < start.circuit.waiter_count and stays_shut(result.isolated.gates, [], [], member)
+    }
+  }
+
   var labels = component_labels(start), open_before = start.order.size
   var isolated = isolate(start.circuit, labels)
   loop {
+    invariant is_looser(isolated.gates, start.circuit.gates)
+      and isolated.waiter_count == start.circuit.waiter_count
+
     progress = Progress(isolated)
     if progress.order.size == open_before {
       members = stuck_waiters_by_label(progress, labels)
@@ -45,21 +56,50 @@ fn component_labels(progress: Progress) -> List<u32> {
 // Counts each wait on a waiter with another label as met. An inner gate is never cut off, since
 // it's part of its own waiter's condition, and may be impossible whoever is released.
 fn isolate(circuit: Circuit, labels: [u32]) -> Circuit {
+  claim is_looser(result.gates, circuit.gates) and result.waiter_count == circuit.waiter_count
+
   var gates = List<Gate>()
   for number, gate in circuit.gates {
-    inputs =
-      gate.inputs.filter(input => input >= circuit.waiter_count or labels[input] == labels[number])
-    gates.push(Gate { need: max(gate.need - (gate.inputs.size - inputs.size), 0), inputs })
+    invariant is_looser(gates, circuit.gates[..number])
+
+    gates.push(
+      cut_inputs(gate, input => input >= circuit.waiter_count or labels[input] == labels[number])
+    )
   }
 
   Circuit(circuit.waiter_count, gates)
 }
 
+// Keeps some of a gate's inputs, and counts the rest as met.
+fn cut_inputs(gate: Gate, keep: fn(Size) -> Bool) -> Gate {
+  claim is_looser_gate(result, gate)
+
+  inputs = gate.inputs.filter(keep)
+  cut = Gate { need: max(gate.need - (gate.inputs.size - inputs.size), 0), inputs }
+  prove every open: List<Size> {
+    if is_supplied(gate, open) { is_supplied(cut, open) }
+  } by {
+    supply_of_some(gate.inputs, keep, open)
+  }
+
+  cut
+}
+
 fn stuck_waiters_by_label(progress: Progress, labels: [u32]) -> List<List<Size>> {
+  claim every group in result { are_stuck_waiters(progress, group) }
+
   var groups = Map<u32, List<Size>>()
   for waiter in 0..progress.circuit.waiter_count {
+    invariant every _, group in groups { are_stuck_waiters(progress, group) }
+
     if not progress.is_open[waiter] { groups.get_or_insert(labels[waiter], []).push(waiter) }
   }
 
   groups.values()
+}
+
+spec fn are_stuck_waiters(progress: Progress, gates: [Size]) -> Bool {
+  every gate in gates {
+    gate < progress.circuit.waiter_count and not progress.order.has(gate)
+  }
 }

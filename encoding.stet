@@ -2,7 +2,7 @@
 // the waiters. Nothing here is compiled.
 
 import ./circuit { Gate }
-import ./gates { count_grows, is_earned, is_settled, is_supplied }
+import ./gates { count_grows, is_earned, is_settled, is_looser, stays_shut, stricter_stays_shut }
 import ./stuck { Condition, Waiter, has_unique_ids, is_met, is_release_order, is_stuck }
 
 pub spec fn is_circuit_of<Id: Key>(waiters: [Waiter<Id>], gates: [Gate]) -> Bool {
@@ -145,9 +145,10 @@ proof fn earned_is_met<Id: Key>(
   }
 
   gate = gates[order[at]]
+  earlier = order[..at]
   count_grows(
     gate.inputs,
-    input => order[..at].has(input),
+    input => earlier.has(input),
     input => counts(waiters, meanings, input, released),
   )
   met_by_inputs(waiters, meanings, order[at], gate, released)
@@ -294,5 +295,75 @@ pub proof fn shut_gate_is_stuck<Id: Key>(
     if is_release_order(waiters, given, order) { not order.has(waiters[shut].id) }
   } by {
     order_stays_open(waiters, gates, open, given, order, order.size)
+  }
+}
+
+// A waiter whose gate stays shut is stuck, even if the others in the group are canceled.
+proof fn staying_shut_is_stuck<Id: Key>(
+  waiters: [Waiter<Id>],
+  gates: [Gate],
+  group: [Size],
+  shut: Size,
+  given: [Id],
+) {
+  require is_circuit_of(waiters, gates)
+    and shut < waiters.size
+    and stays_shut(gates, [], group, shut)
+  require every at in 0..waiters.size {
+    if given.has(waiters[at].id) { at != shut and group.has(at) }
+  }
+
+  claim is_stuck(waiters, given, waiters[shut].id)
+
+  prove every open: List<Size> {
+    if is_settled(gates, open)
+        and not open.has(shut)
+        and every other in group { other == shut or open.has(other) } {
+      is_stuck(waiters, given, waiters[shut].id)
+    }
+  } by {
+    shut_gate_is_stuck(waiters, gates, open, given, shut)
+  }
+}
+
+pub proof fn core_is_stuck<Id: Key>(
+  waiters: [Waiter<Id>],
+  gates: [Gate],
+  isolated: [Gate],
+  core: [Size],
+) {
+  require is_circuit_of(waiters, gates) and is_looser(isolated, gates)
+  require every member in core { stays_shut(isolated, [], [], member) }
+  claim every id in ids_among(waiters, core) { is_stuck(waiters, [], id) }
+
+  prove every member in core {
+    if member < waiters.size { is_stuck(waiters, [], waiters[member].id) }
+  } by {
+    stricter_stays_shut(isolated, gates, [], member)
+    staying_shut_is_stuck(waiters, gates, [], member, [])
+  }
+}
+
+pub proof fn none_can_be_spared<Id: Key>(
+  waiters: [Waiter<Id>],
+  gates: [Gate],
+  isolated: [Gate],
+  victims: [Size],
+) {
+  require is_circuit_of(waiters, gates) and is_looser(isolated, gates)
+  require every victim in victims { stays_shut(isolated, [], victims, victim) }
+
+  spec cancel = ids_among(waiters, victims)
+  claim every spared in cancel { is_stuck(waiters, cancel.filter(id => id != spared), spared) }
+
+  prove every spared in cancel { is_stuck(waiters, cancel.filter(id => id != spared), spared) } by {
+    prove every victim in victims {
+      if is_waiter(waiters, victim, spared) {
+        is_stuck(waiters, cancel.filter(id => id != spared), spared)
+      }
+    } by {
+      stricter_stays_shut(isolated, gates, victims, victim)
+      staying_shut_is_stuck(waiters, gates, victims, victim, cancel.filter(id => id != spared))
+    }
   }
 }

@@ -42,3 +42,40 @@ pub proof fn supply_of_one_more(inputs: [Size], order: [Size], at: Int) {
   require 0 <= at < order.size and not order[..at].has(order[at])
   claim supply(inputs, order[..at + 1]) == supply(inputs, order[..at]) + inputs.count_of(order[at])
 }
+
+// This gate would stay shut even if the given gates, and all the others in a group, were forced.
+pub spec fn stays_shut(gates: [Gate], given: [Size], group: [Size], gate: Size) -> Bool {
+  any open: List<Size> {
+    is_settled(gates, open)
+      and not open.has(gate)
+      and (every forced in given { open.has(forced) })
+      and every other in group { other == gate or open.has(other) }
+  }
+}
+
+// Whatever supplies one of the strict gates also supplies the loose gate with the same number.
+pub spec fn is_looser(loose: [Gate], strict: [Gate]) -> Bool {
+  loose.size == strict.size
+    and every number in 0..loose.size { is_looser_gate(loose[number], strict[number]) }
+}
+
+pub spec fn is_looser_gate(loose: Gate, strict: Gate) -> Bool {
+  every open: List<Size> {
+    if is_supplied(strict, open) { is_supplied(loose, open) }
+  }
+}
+
+pub proof fn stricter_stays_shut(loose: [Gate], strict: [Gate], group: [Size], gate: Size) {
+  require is_looser(loose, strict) and stays_shut(loose, [], group, gate)
+  claim stays_shut(strict, [], group, gate)
+
+  prove every open: List<Size> {
+    if is_settled(loose, open) { is_settled(strict, open) }
+  }
+}
+
+// Leaving some inputs out lowers a supply by at most their number.
+pub proof fn supply_of_some(inputs: [Size], keep: fn(Size) -> Bool, open: [Size]) {
+  claim supply(inputs, open) - supply(inputs.filter(keep), open)
+    <= inputs.size - inputs.filter(keep).size
+}

@@ -1,5 +1,6 @@
 // Cuts a list of waiters to cancel down to those that are needed.
 
+import ./gates { is_settled, stays_shut }
 import ./progress { Progress }
 
 // Returns some of the candidates, which free all the rest, and none of which is freed by the
@@ -8,6 +9,14 @@ import ./progress { Progress }
 // This gives the same answer as trying to spare each candidate in turn, from the last. But it works
 // by halves, so that those trials share most of their work.
 pub fn prune(edit progress: Progress, candidates: [Size]) -> List<Size> {
+  claim identical(progress.circuit, old progress.circuit) and progress.order == old progress.order
+  claim every kept in result { candidates.has(kept) }
+  claim if is_settled(progress.circuit.gates, progress.order) {
+    every kept in result {
+      stays_shut(progress.circuit.gates, progress.order, result, kept)
+    }
+  }
+
   decreases (candidates.size, 0)
 
   stuck = candidates.filter(waiter => not progress.is_open[waiter])
@@ -20,6 +29,14 @@ pub fn prune(edit progress: Progress, candidates: [Size]) -> List<Size> {
 }
 
 fn prune_given(edit progress: Progress, canceled: [Size], candidates: [Size]) -> List<Size> {
+  claim identical(progress.circuit, old progress.circuit) and progress.order == old progress.order
+  claim every kept in result { candidates.has(kept) }
+  claim if is_settled(progress.circuit.gates, progress.order) {
+    every kept in result {
+      stays_shut(progress.circuit.gates, progress.order + canceled, result, kept)
+    }
+  }
+
   decreases (candidates.size, 1)
 
   mark = progress.order.size

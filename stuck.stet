@@ -5,7 +5,11 @@ pub module
 import ./bystanders { trace_bystanders }
 import ./circuit { compile }
 import ./cores { find_cores }
-import ./encoding { earned_gates_release, ids_among, shut_gate_is_stuck }
+import ./encoding {
+  earned_gates_release, ids_among, is_circuit_of, shut_gate_is_stuck, core_is_stuck,
+  none_can_be_spared,
+}
+import ./gates { is_earned, is_settled }
 import ./progress { Progress }
 import ./victims { choose_victims, total_cost }
 
@@ -77,17 +81,35 @@ pub fn analyze<Id: Key + Copy + Owned>(waiters: [Waiter<Id>], exact_up_to: Size 
     }
   }
 
-  circuit = compile(waiters)
-  var progress = Progress(circuit)
-  free = ids_of(waiters, progress.order)
-  proof earned_gates_release(waiters, circuit.gates, progress.order, 0, [])
-  prove progress.order[0..] == progress.order
-  prove every at in 0..waiters.size {
-    if not progress.is_open[at] { is_stuck(waiters, [], waiters[at].id) }
-  } by {
-    shut_gate_is_stuck(waiters, circuit.gates, progress.order, [], at)
+  // Nor does one include anyone who is called stuck.
+  claim if succeeds {
+    (every core in result.cores {
+      every id in core { is_stuck(waiters, [], id) }
+    }) and every bystander in result.bystanders { is_stuck(waiters, [], bystander.id) }
   }
 
+  // Canceling the proposed set frees everyone else. That nobody is left over is checked on each
+  // call.
+  claim if succeeds {
+    is_release_order(waiters, result.free + result.cancel, result.after_cancel)
+  }
+
+  claim if succeeds {
+    every waiter in waiters {
+      (result.free + result.cancel + result.after_cancel).has(waiter.id)
+    }
+  }
+
+  // Spare any one of the set, and that one stays stuck.
+  claim if succeeds {
+    every spared in result.cancel {
+      is_stuck(waiters, result.cancel.filter(id => id != spared), spared)
+    }
+  }
+
+  circuit = compile(waiters)
+  var progress = Progress(circuit)
+  free = free_ids(waiters, progress)
   cores = find_cores(progress)
   bystanders = trace_bystanders(progress, cores.members).map(trace => Bystander {
     id: waiters[trace.waiter].id,
@@ -96,18 +118,80 @@ pub fn analyze<Id: Key + Copy + Owned>(waiters: [Waiter<Id>], exact_up_to: Size 
   })
 
   costs = waiters.map(waiter => waiter.cost)
-  victims = choose_victims(cores, costs, exact_up_to).sorted()
-  first_freed = progress.force(victims)
-  if progress.is_open[..waiters.size].has(false) { panic("canceling the victims frees everyone") }
+  victims = choose_victims(cores, costs, exact_up_to)
+  cancel = ids_of(waiters, victims)
+  prove every core in cores.members {
+    every id in ids_among(waiters, core) { is_stuck(waiters, [], id) }
+  } by {
+    core_is_stuck(waiters, circuit.gates, cores.isolated.gates, core)
+  }
+
+  proof none_can_be_spared(waiters, circuit.gates, cores.isolated.gates, victims)
 
   Report {
     free,
     cores: cores.members.map(core => ids_of(waiters, core)),
     bystanders,
-    cancel: ids_of(waiters, victims),
+    cancel,
     cancel_cost: total_cost(victims, costs),
-    after_cancel: ids_of(waiters, progress.order[first_freed..]),
+    // allow(slow-guard): The victims are checked once, in one pass.
+    after_cancel: ids_freed_by(waiters, edit progress, victims),
   }
+}
+
+fn free_ids<Id: Key + Copy + Owned>(waiters: [Waiter<Id>], progress: Progress) -> List<Id> {
+  proved require is_circuit_of(waiters, progress.circuit.gates)
+    and is_settled(progress.circuit.gates, progress.order)
+  proved require every at in 0..progress.order.size {
+    is_earned(progress.circuit.gates, progress.order, at)
+  }
+
+  claim result == ids_among(waiters, progress.order) and is_release_order(waiters, [], result)
+  claim every at in 0..waiters.size {
+    if not progress.is_open[at] { is_stuck(waiters, [], waiters[at].id) }
+  } by {
+    shut_gate_is_stuck(waiters, progress.circuit.gates, progress.order, [], at)
+  }
+
+  proof earned_gates_release(waiters, progress.circuit.gates, progress.order, 0, [])
+  prove progress.order[0..] == progress.order
+  ids_of(waiters, progress.order)
+}
+
+// Cancels the victims, and returns everyone who can then proceed, in order.
+fn ids_freed_by<Id: Key + Copy + Owned>(
+  waiters: [Waiter<Id>],
+  edit progress: Progress,
+  victims: [Size],
+) -> List<Id> {
+  require victims.all(victim => victim < waiters.size)
+  proved require is_circuit_of(waiters, progress.circuit.gates)
+  proved require every at in 0..progress.order.size {
+    is_earned(progress.circuit.gates, progress.order, at)
+  }
+
+  spec given = ids_among(waiters, old progress.order) + ids_among(waiters, victims)
+  claim is_release_order(waiters, given, result)
+  claim every waiter in waiters { given.has(waiter.id) or result.has(waiter.id) }
+
+  spec before = progress.order
+  first_freed = progress.force(victims)
+  if progress.is_open[..waiters.size].has(false) { panic("canceling the victims frees everyone") }
+
+  prove every at in 0..before.size { is_earned(progress.circuit.gates, progress.order, at) } by {
+    prove progress.order[..at] == before[..at]
+  }
+
+  proof earned_gates_release(waiters, progress.circuit.gates, progress.order, first_freed, given)
+  prove every at in 0..waiters.size { progress.order.has(at) } by {
+    prove progress.is_open[..waiters.size][at]
+  }
+
+  prove every at in first_freed..progress.order.size {
+    progress.order[at] == progress.order[first_freed..][at - first_freed]
+  }
+
+  ids_of(waiters, progress.order[first_freed..])
 }
 
 // The ids of the waiters among these gates.

@@ -3,13 +3,23 @@
 
 import ./cheapest { find_cheaper }
 import ./cores { Cores }
+import ./gates { stays_shut }
 import ./hubs { Demand }
 import ./progress { Progress }
 import ./prune { prune }
 import ./stuck { Cost }
 
-// Returns waiters whose canceling frees every core, and none that can be spared.
+// Returns waiters whose canceling frees every core, and none that can be spared, in order.
 pub fn choose_victims(cores: Cores, costs: [Cost], exact_up_to: Size) -> List<Size> {
+  claim every victim in result { stays_shut(cores.isolated.gates, [], result, victim) }
+
+  // Even the cheapest set may hold a needless waiter, if that one costs nothing.
+  var progress = Progress(cores.isolated)
+  prune(edit progress, propose(cores, costs, exact_up_to)).sorted()
+}
+
+// Nothing that's proved depends on what this returns, so any heuristic can go here.
+fn propose(cores: Cores, costs: [Cost], exact_up_to: Size) -> List<Size> {
   var progress = Progress(cores.isolated), proposed = List<Size>()
   var demand = Demand(progress)
   for core in cores.members {
@@ -23,8 +33,7 @@ pub fn choose_victims(cores: Cores, costs: [Cost], exact_up_to: Size) -> List<Si
     proposed.extend(best)
   }
 
-  // Even the cheapest set may hold a needless waiter, if that one costs nothing.
-  prune(edit progress, proposed)
+  proposed
 }
 
 // The better of two quick answers for a core, whose members are in order of cost. The first is

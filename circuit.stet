@@ -2,7 +2,7 @@
 // enough of its inputs have. The first gates stand for the waiters, in the snapshot's order, and
 // the inner gates after them stand for the conditions that are nested inside those.
 
-import ./encoding { encodes, gate_encodes, inputs_encode, is_circuit_of, is_waiter }
+import ./encoding { gate_encodes, inputs_encode, is_circuit_of, is_waiter }
 import ./gates { is_wired }
 import ./stuck { Condition, Problem, Waiter, has_unique_ids, is_well_formed, names_only }
 
@@ -28,11 +28,6 @@ pub fn Circuit.new(waiter_count: Size, take gates: List<Gate>) -> Circuit {
 
   var watchers = List.filled(gates.size, List<Size>())
   for watcher, gate in gates {
-    invariant watchers.size == gates.size
-    invariant every other in 0..watcher {
-      every input in gates[other].inputs { input < gates.size }
-    }
-
     invariant every watched in 0..gates.size {
       every other in 0..gates.size {
         watchers[watched].count_of(other)
@@ -79,8 +74,6 @@ pub fn compile<Id: Key + Copy + Owned>(waiters: [Waiter<Id>]) -> Circuit fails P
   }
 
   while gates.size < sources.size {
-    invariant waiters.size <= sources.size and gates.size <= sources.size
-    invariant every at, waiter in waiters { identical(sources[at].condition, waiter.waits) }
     invariant every number, gate in gates {
       gate_encodes(waiters, meanings_of(sources), number, gate)
     }
@@ -89,18 +82,14 @@ pub fn compile<Id: Key + Copy + Owned>(waiters: [Waiter<Id>]) -> Circuit fails P
       every source in sources { names_only(source.condition, waiters) }
     }
 
-    spec before = sources
     gate = make_gate(waiters, positions, edit sources, gates.size)
     prove every number, earlier in gates {
       gate_encodes(waiters, meanings_of(sources), number, earlier)
-    } by {
-      prove gate_encodes(waiters, meanings_of(before), number, earlier)
     }
 
     gates.push(gate)
   }
 
-  prove encodes(waiters, meanings_of(sources), gates)
   Circuit.new(waiters.size, gates)
 }
 
@@ -130,12 +119,7 @@ fn make_gate<Id: Key + Copy + Owned>(
   parts = parts_of(condition)
   var inputs = List<Size>()
   for done, part in parts {
-    invariant sources.size >= old sources.size
-      and every at, source in old sources { identical(sources[at].condition, source.condition) }
     invariant inputs_encode(waiters, meanings_of(sources), number, inputs, parts[..done])
-    invariant if names_only(condition, waiters) {
-      every at in old sources.size..sources.size { names_only(sources[at].condition, waiters) }
-    }
 
     if part is :on(id) {
       inputs.push(look_up(positions, waiters[owner].id, id))

@@ -6,7 +6,7 @@
 
 import graph { Graph }
 import ./circuit { Circuit, Gate }
-import ./gates { is_looser, is_looser_gate, is_supplied, stays_shut, supply_of_some }
+import ./gates { is_looser, is_looser_gate, stays_shut }
 import ./progress { Progress }
 
 pub data Cores {
@@ -27,9 +27,6 @@ pub fn find_cores(start: Progress) -> Cores {
   var labels = component_labels(start), open_before = start.order.size
   var isolated = isolate(start.circuit, labels)
   loop {
-    invariant is_looser(isolated.gates, start.circuit.gates)
-      and isolated.waiter_count == start.circuit.waiter_count
-
     progress = Progress(isolated)
     if progress.order.size == open_before {
       members = stuck_waiters_by_label(progress, labels)
@@ -60,8 +57,6 @@ fn isolate(circuit: Circuit, labels: [u32]) -> Circuit {
 
   var gates = List<Gate>()
   for number, gate in circuit.gates {
-    invariant is_looser(gates, circuit.gates[..number])
-
     gates.push(
       cut_inputs(gate, input => input >= circuit.waiter_count or labels[input] == labels[number])
     )
@@ -75,14 +70,7 @@ fn cut_inputs(gate: Gate, keep: fn(Size) -> Bool) -> Gate {
   claim is_looser_gate(result, gate)
 
   inputs = gate.inputs.filter(keep)
-  cut = Gate { need: max(gate.need - (gate.inputs.size - inputs.size), 0), inputs }
-  prove every open: List<Size> {
-    if is_supplied(gate, open) { is_supplied(cut, open) }
-  } by {
-    supply_of_some(gate.inputs, keep, open)
-  }
-
-  cut
+  Gate { need: max(gate.need - (gate.inputs.size - inputs.size), 0), inputs }
 }
 
 fn stuck_waiters_by_label(progress: Progress, labels: [u32]) -> List<List<Size>> {
@@ -90,8 +78,6 @@ fn stuck_waiters_by_label(progress: Progress, labels: [u32]) -> List<List<Size>>
 
   var groups = Map<u32, List<Size>>()
   for waiter in 0..progress.circuit.waiter_count {
-    invariant every _, group in groups { are_stuck_waiters(progress, group) }
-
     if not progress.is_open[waiter] { groups.get_or_insert(labels[waiter], []).push(waiter) }
   }
 

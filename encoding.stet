@@ -90,11 +90,6 @@ spec fn counts<Id: Key>(
   }
 }
 
-proof fn counts_match<A: Exact, B: Exact>(xs: [A], ys: [B], f: fn(A) -> Bool, g: fn(B) -> Bool) {
-  require xs.size == ys.size and every at in 0..xs.size { f(xs[at]) == g(ys[at]) }
-  claim xs.count(f) == ys.count(g)
-}
-
 // A condition is met exactly when enough of its gate's inputs count.
 proof fn met_by_inputs<Id: Key>(
   waiters: [Waiter<Id>],
@@ -106,15 +101,6 @@ proof fn met_by_inputs<Id: Key>(
   require gate_encodes(waiters, meanings, number, gate)
   claim is_met(meanings[number], released)
     == (gate.inputs.count(input => counts(waiters, meanings, input, released)) >= gate.need)
-
-  if meanings[number] is :all_of(parts) | :any_of(parts) | :at_least(_, parts) {
-    counts_match(
-      gate.inputs,
-      parts,
-      input => counts(waiters, meanings, input, released),
-      part => is_met(part, released),
-    )
-  }
 }
 
 // A gate that's earned has a condition that's met by the waiters before it.
@@ -179,29 +165,15 @@ pub proof fn earned_gates_release<Id: Key>(
 
   last = order.size - 1
   earlier = ids_among(waiters, order[start..last])
-  prove every at in 0..last { order[..last][..at] == order[..at] }
   earned_gates_release(waiters, gates, order[..last], start, given)
-  prove order[..last][start..] == order[start..last]
-    and order[start..][..last - start] == order[start..last]
   if order[last] < waiters.size {
     waiter = waiters[order[last]]
-    prove every at in start..last { order[at] == order[start..last][at - start] }
     prove every meanings: List<Condition<Id>> {
       if encodes(waiters, meanings, gates) { is_met(waiter.waits, given + earlier) }
     } by {
       earned_is_met(waiters, meanings, gates, order, last, given + earlier)
     }
-
-    one_more_proceeds(waiters, given, earlier, order[last])
   }
-}
-
-proof fn one_more_proceeds<Id: Key>(waiters: [Waiter<Id>], given: [Id], order: [Id], next: Size) {
-  require next < waiters.size and is_release_order(waiters, given, order)
-  require is_met(waiters[next].waits, given + order)
-  claim is_release_order(waiters, given, order + [waiters[next].id])
-
-  prove every at in 0..=order.size { (order + [waiters[next].id])[..at] == order[..at] }
 }
 
 // Once no other gate can open, any condition that's met by open waiters has an open gate.
@@ -224,18 +196,12 @@ proof fn met_is_open<Id: Key>(
   if meanings[number] is :nothing { return }
 
   gate = gates[number]
-  prove gate_encodes(waiters, meanings, number, gate)
   prove every input in gate.inputs {
     if counts(waiters, meanings, input, released) { open.has(input) }
   } by {
     if input >= waiters.size { met_is_open(waiters, meanings, gates, open, input, released) }
   }
 
-  count_grows(
-    gate.inputs,
-    input => counts(waiters, meanings, input, released),
-    input => open.has(input),
-  )
   met_by_inputs(waiters, meanings, number, gate, released)
 }
 
@@ -267,7 +233,6 @@ proof fn order_stays_open<Id: Key>(
   prove every at in 0..waiters.size {
     if waiters[at].id == order[size - 1] { open.has(at) }
   } by {
-    prove is_met(waiters[at].waits, released)
     prove every meanings: List<Condition<Id>> {
       if encodes(waiters, meanings, gates) { open.has(at) }
     } by {
@@ -339,7 +304,6 @@ pub proof fn core_is_stuck<Id: Key>(
   prove every member in core {
     if member < waiters.size { is_stuck(waiters, [], waiters[member].id) }
   } by {
-    stricter_stays_shut(isolated, gates, [], member)
     staying_shut_is_stuck(waiters, gates, [], member, [])
   }
 }

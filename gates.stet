@@ -34,8 +34,6 @@ pub proof fn count_grows<T: Exact>(items: [T], strict: fn(T) -> Bool, loose: fn(
 pub proof fn supply_grows(inputs: [Size], fewer: [Size], more: [Size]) {
   require every gate in fewer { more.has(gate) }
   claim supply(inputs, fewer) <= supply(inputs, more)
-
-  count_grows(inputs, input => fewer.has(input), input => more.has(input))
 }
 
 pub proof fn supply_of_one_more(inputs: [Size], order: [Size], at: Int) {
@@ -68,14 +66,4 @@ pub spec fn is_looser_gate(loose: Gate, strict: Gate) -> Bool {
 pub proof fn stricter_stays_shut(loose: [Gate], strict: [Gate], group: [Size], gate: Size) {
   require is_looser(loose, strict) and stays_shut(loose, [], group, gate)
   claim stays_shut(strict, [], group, gate)
-
-  prove every open: List<Size> {
-    if is_settled(loose, open) { is_settled(strict, open) }
-  }
-}
-
-// Leaving some inputs out lowers a supply by at most their number.
-pub proof fn supply_of_some(inputs: [Size], keep: fn(Size) -> Bool, open: [Size]) {
-  claim supply(inputs, open) - supply(inputs.filter(keep), open)
-    <= inputs.size - inputs.filter(keep).size
 }

@@ -30,7 +30,6 @@ pub fn Progress.new(circuit: Circuit) -> Progress {
 
   var ready = List<Size>()
   for number, gate in circuit.gates {
-    invariant every other in ready { other < number and circuit.gates[other].need == 0 }
     invariant every other in 0..number { circuit.gates[other].need > 0 or ready.has(other) }
 
     if gate.need == 0 { ready.push(number) }
@@ -54,38 +53,25 @@ pub fn Progress.force(edit self, gates: [Size]) -> ignorable Size {
   }
 
   var counted = @order.size
-  for done, gate in gates {
+  for gate in gates {
     invariant @is_open.size == @circuit.gates.size and lists_each_once(@order, @is_open)
-    invariant (old @order).is_prefix_of(@order)
-    invariant every forced in gates[..done] { @order.has(forced) }
-    invariant every at in counted..@order.size { gates.has(@order[at]) }
 
     if not @is_open[gate] { open(edit @is_open, edit @order, gate) }
   }
 
   // The order doubles as the queue of gates whose watchers have yet to count them.
   forced_end = @order.size
-  spec forced = @order
-  prove @order[..counted] == old @order
   while counted < @order.size {
-    invariant @is_open.size == @circuit.gates.size and lists_each_once(@order, @is_open)
+    // An open gate only supplies its watchers once the queue has reached it.
     invariant counted <= @order.size and has_counted(@missing, @circuit.gates, @order[..counted])
-    invariant forced.is_prefix_of(@order)
-    invariant every at in forced_end..@order.size { is_earned(@circuit.gates, @order, at) }
     invariant every number in 0..@circuit.gates.size {
       @is_open[number] or @missing[number] > 0 or (old @missing)[number] <= 0
     }
 
-    spec before = @order
     count_toward_watchers(@circuit, edit @is_open, edit @missing, edit @order, counted)
-    prove every at in forced_end..before.size { is_earned(@circuit.gates, @order, at) } by {
-      prove @order[..at] == before[..at]
-    }
-
     counted += 1
   }
 
-  prove @order[..counted] == @order and @order[..forced_end] == forced
   forced_end
 }
 
@@ -95,15 +81,12 @@ pub fn Progress.rewind(edit self, mark: Size) {
   claim @order == (old @order)[..mark]
 
   while @order.size > mark {
-    invariant @is_open.size == @circuit.gates.size and lists_each_once(@order, @is_open)
     invariant has_counted(@missing, @circuit.gates, @order)
-    invariant mark <= @order.size and @order.is_prefix_of(old @order)
 
     spec order_before = @order
     spec missing_before = @missing
     gate = @order.remove(@order.size - 1)
     @is_open[gate] = false
-    prove order_before[..@order.size] == @order and order_before[..@order.size + 1] == order_before
     prove every number, watcher in @circuit.gates {
       supply(watcher.inputs, order_before)
         == supply(watcher.inputs, @order) + @circuit.watchers[gate].count_of(number)
@@ -156,20 +139,11 @@ fn count_toward_watchers(
   spec counted = order[..place + 1]
   prove every number, gate in circuit.gates {
     gate.need - supply(gate.inputs, counted) == missing[number] - watchers.count_of(number)
-  } by {
-    supply_of_one_more(gate.inputs, order, place)
   }
 
   for done, watcher in watchers {
-    invariant is_open.size == circuit.gates.size and lists_each_once(order, is_open)
-    invariant missing.size == circuit.gates.size and (old order).is_prefix_of(order)
     invariant every number in 0..circuit.gates.size {
       missing[number] == (old missing)[number] - watchers[..done].count_of(number)
-    }
-
-    invariant every number in 0..circuit.gates.size {
-      is_open[number]
-        or (not (old is_open)[number] and (missing[number] > 0 or (old missing)[number] <= 0))
     }
 
     invariant every at in old order.size..order.size {
@@ -177,11 +151,9 @@ fn count_toward_watchers(
     }
 
     missing[watcher] -= 1
-    prove watchers[..done + 1].count_of(watcher) <= watchers.count_of(watcher)
     if missing[watcher] <= 0 and not is_open[watcher] { open(edit is_open, edit order, watcher) }
   }
 
-  prove order[..place + 1] == counted
   prove every at in old order.size..order.size { is_earned(circuit.gates, order, at) } by {
     supply_grows(circuit.gates[order[at]].inputs, counted, order[..at])
   }

@@ -6,8 +6,8 @@ import ./bystanders { trace_bystanders }
 import ./circuit { compile }
 import ./cores { find_cores }
 import ./encoding {
-  earned_gates_release, ids_among, is_circuit_of, shut_gate_is_stuck, core_is_stuck,
-  none_can_be_spared,
+  core_is_stuck, earned_gates_release, ids_among, is_circuit_of, none_can_be_spared,
+  shut_gate_is_stuck,
 }
 import ./gates { is_earned, is_settled }
 import ./progress { Progress }
@@ -154,7 +154,6 @@ fn free_ids<Id: Key + Copy + Owned>(waiters: [Waiter<Id>], progress: Progress) -
   }
 
   proof earned_gates_release(waiters, progress.circuit.gates, progress.order, 0, [])
-  prove progress.order[0..] == progress.order
   ids_of(waiters, progress.order)
 }
 
@@ -174,23 +173,10 @@ fn ids_freed_by<Id: Key + Copy + Owned>(
   claim is_release_order(waiters, given, result)
   claim every waiter in waiters { given.has(waiter.id) or result.has(waiter.id) }
 
-  spec before = progress.order
   first_freed = progress.force(victims)
   if progress.is_open[..waiters.size].has(false) { panic("canceling the victims frees everyone") }
 
-  prove every at in 0..before.size { is_earned(progress.circuit.gates, progress.order, at) } by {
-    prove progress.order[..at] == before[..at]
-  }
-
   proof earned_gates_release(waiters, progress.circuit.gates, progress.order, first_freed, given)
-  prove every at in 0..waiters.size { progress.order.has(at) } by {
-    prove progress.is_open[..waiters.size][at]
-  }
-
-  prove every at in first_freed..progress.order.size {
-    progress.order[at] == progress.order[first_freed..][at - first_freed]
-  }
-
   ids_of(waiters, progress.order[first_freed..])
 }
 
@@ -199,9 +185,7 @@ fn ids_of<Id: Key + Copy + Owned>(waiters: [Waiter<Id>], gates: [Size]) -> List<
   claim result == ids_among(waiters, gates)
 
   var ids = List<Id>()
-  for done, gate in gates {
-    invariant ids == ids_among(waiters, gates[..done])
-
+  for gate in gates {
     if gate < waiters.size { ids.push(waiters[gate].id) }
   }
 

@@ -1,3 +1,72 @@
 # stuck
+A Stet package that finds true deadlock among waiters that wait for all, any or some number of others. A circle of waiting isn't always a deadlock, because someone in it may have another way out. Give it a snapshot, and it tells you who can proceed, which groups are the cause, who is merely caught behind them, and whom to cancel.
 
-A Stet package that finds true deadlock among waiters that wait for all, any or some number of others.
+Add it to your project, where DIR is this folder:
+
+    stet add DIR local/stuck
+
+Then call `analyze`:
+
+```stet
+import local/stuck { Waiter, analyze }
+
+fn main() {
+  report = analyze<Text>([
+    Waiter { id: "disk" },
+    Waiter { id: "a", waits: :on("b"), cost: 5 },
+    Waiter { id: "b", waits: :all_of([:on("a"), :on("disk")]), cost: 40 },
+    Waiter { id: "c", waits: :at_least(2, [:on("a"), :on("b"), :on("disk")]) },
+  ])
+
+  Console.print(report.free.join(", "))          // disk
+  Console.print(report.cores[0].join(", "))      // a, b
+  Console.print(report.bystanders[0].id)         // c
+  Console.print(report.cancel.join(", "))        // a
+  Console.print(report.after_cancel.join(", "))  // b, c
+}
+```
+
+demo/main.stet is a longer example.
+
+## The snapshot
+A `Waiter` has an `id`, the condition that it `waits` for, and the `cost` of canceling it, which is 1 unless you give another Int of 0 or more. An id can be a Text, an Int or any other type that a Map can have as a key. Conditions nest to any depth.
+
+| Condition | It's met |
+|-|-|
+| `:nothing` | Always. It's the default, for a waiter that's running. |
+| `:on(id)` | Once that waiter is released. |
+| `:all_of([…])` | Once all of those are met. |
+| `:any_of([…])` | Once one of them is. |
+| `:at_least(n, […])` | Once n of them are. |
+
+`analyze` fails with `:duplicate(id)` if two waiters share an id, and with `:unknown(waiter, waits_on)` if a condition names someone who isn't in the snapshot.
+
+## The report
+| Field | What it holds |
+|-|-|
+| `free` | Everyone who can proceed, in an order in which they can. |
+| `cores` | The causes. A core's members wait on each other, and would all stay stuck even if everyone outside it were released. It's empty when nobody is stuck. |
+| `bystanders` | The rest of the stuck. Each has its `id`, the stuck waiters that it's `blocked_by`, and the position in `cores` of its `nearest_core`. |
+| `cancel`, `cancel_cost` | Whom to cancel, and their total cost. A canceled waiter counts as released for those who wait on it. |
+| `after_cancel` | The other stuck waiters, in an order in which they can then proceed. |
+
+In a core of up to 16 waiters, it cancels the cheapest set that there is. `analyze(waiters, exact_up_to: 24)` raises that limit, and each step can double the time. A larger core gets a heuristic's answer, which has no bound on its cost. On random tangles of 24 waiters, it averaged 5% over the cheapest.
+
+## Speed
+A million waiters in a chain, a ring, a star or many pairs took about a second, and under 1 GB. Two shapes take quadratic time:
+- One large random tangle in which many have to be canceled: 0.3 s for 10,000 waiters, and over a minute for 100,000.
+- Cores that only come apart one at a time: 0.05 s for 1,000 of them, and 7 s for 10,000.
+
+The exact search took 4 ms for a hard core of 16. test/scale.stet builds all these shapes.
+
+## What's proved
+These are claims on `analyze`, in stuck.stet. They're proved for Text and Int ids, and for calls that return.
+- Everyone in `free` has their condition met by those before them.
+- No such order includes anyone who is left out of `free`, in a core or a bystander.
+- Everyone in `after_cancel` has their condition met by the free, the canceled and those before them.
+- No member of `cancel` is unnecessary: cancel just the others, and no order includes that one.
+- A snapshot is never refused if its ids are unique and it names nobody else.
+
+**Checked on every call:** that canceling the set leaves nobody stuck. If it did, `analyze` would panic, and not return a wrong report.
+
+**Only tested,** mostly against a brute-force model on small random snapshots: that each waiter is reported exactly once, how the stuck are divided into cores and bystanders, `blocked_by` and `nearest_core`, that the cost is added up right and is the lowest for a small core, that bad ids are refused, and that a call ends without a panic.

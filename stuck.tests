@@ -140,3 +140,12 @@ test "a waiter that can never proceed is canceled, though another is cheaper" {
   report = analyze([waiter("a", :all_of([:any_of([]), :on("b")]), 9), waiter("b", :on("a"))])
   expect report.cancel == ["a"]
 }
+
+type Transaction { node: Int, name: Text }
+
+test "an id can be a record" {
+  (here, there) = (Transaction { node: 1, name: "t" }, Transaction { node: 2, name: "t" })
+  report =
+    analyze([Waiter { id: here, waits: :on(there) }, Waiter { id: there, waits: :on(there) }])
+  expect report.cancel == [there] and report.after_cancel == [here]
+}

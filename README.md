@@ -54,8 +54,8 @@ In a core of up to 16 waiters, it cancels the cheapest set that there is. `analy
 
 ## Speed
 A million waiters in a chain, a ring, a star or many pairs took about a second, and under 1 GB. Two shapes take quadratic time:
-- One large random tangle in which many have to be canceled: 0.3 s for 10,000 waiters, and over a minute for 100,000.
-- Cores that only come apart one at a time: 0.05 s for 1,000 of them, and 7 s for 10,000.
+- One large random tangle in which many have to be canceled: 0.3 s for 10,000 waiters, and about a minute for 100,000.
+- Cores that only come apart one at a time: 0.05 s for 1,000 of them, and 6 s for 10,000.
 
 The exact search took 4 ms for a hard core of 16. test/scale.stet builds all these shapes.
 

@@ -86,6 +86,20 @@ test "two deadlocks that are only joined by a bystander are separate cores" {
   expect report.cores == [["x", "y"], ["a", "c"], ["b"]]
 }
 
+test "cores are in order of their first members, and the rest is in the snapshot's order" {
+  report = analyze([
+    waiter("z", :on("a"), 9),
+    waiter("y", :on("b"), 1),
+    waiter("b", :on("y"), 9),
+    waiter("a", :on("z"), 1),
+    waiter("tied", :all_of(on_each("b a"))),
+  ])
+
+  expect report.cores == [["z", "a"], ["y", "b"]]
+  expect report.bystanders == [Bystander { id: "tied", blocked_by: ["b", "a"], nearest_core: 0 }]
+  expect report.cancel == ["y", "a"]
+}
+
 test "a bystander is told who blocks it, and which core is nearest" {
   report = beside_a_deadlock([
     waiter("self", :on("self")),
@@ -118,6 +132,10 @@ test "a circle loses its cheapest member, and never a bystander" {
 test "a waiter that costs nothing is still spared if it can be" {
   report = analyze([waiter("a", :all_of(on_each("a b")), 3), waiter("b", :on("a"), 0)])
   expect report.cancel == ["a"]
+}
+
+test "a waiter costs 1 unless it's given a cost" {
+  expect analyze([Waiter { id: 7, waits: :on(7) }]).cancel_cost == 1
 }
 
 test "the largest costs add up exactly" {

@@ -29,6 +29,10 @@ fn condition_of(waiters: [Waiter<Int>], id: Int) -> Condition<Int> {
   waiters.first_where(waiter => waiter.id == id)?.waits else panic("nobody has the id {id}")
 }
 
+fn position_of(waiters: [Waiter<Int>], id: Int) -> Size {
+  waiters.find_where(waiter => waiter.id == id) else panic("nobody has the id {id}")
+}
+
 fn expect_valid_order(waiters: [Waiter<Int>], given: [Int], order: [Int]) {
   for at, id in order {
     expect is_met(condition_of(waiters, id), given + order[..at])
@@ -106,7 +110,10 @@ fn expect_rules(waiters: [Waiter<Int>]) {
   expect stuck.sorted() == stuck_after(waiters, []).sorted()
   expect (report.free + stuck).sorted() == all_except(waiters, []).sorted()
 
-  expect report.cores.sorted() == largest_deadlocks(waiters).sorted()
+  by_first_member = largest_deadlocks(waiters).sorted_by(core => position_of(waiters, core[0]))
+  expect report.cores == by_first_member
+  expect report.bystanders.map(bystander => bystander.id)
+    == all_except(waiters, report.free + in_cores)
   expect stuck_after(waiters, in_cores).is_empty()
   expect_bystanders_explained(waiters, report)
 
@@ -119,6 +126,7 @@ fn expect_rules(waiters: [Waiter<Int>]) {
 fn expect_sound_cancel(waiters: [Waiter<Int>], report: Report<Int>, stuck: [Int]) {
   expect_valid_order(waiters, report.free + report.cancel, report.after_cancel)
   expect (report.cancel + report.after_cancel).sorted() == stuck.sorted()
+  expect report.cancel == all_except(waiters, report.free + report.after_cancel)
   expect report.cancel_cost == cost_of(waiters, report.cancel)
   for spared in report.cancel {
     expect stuck_after(waiters, report.cancel.filter(id => id != spared)).has(spared)
@@ -198,6 +206,58 @@ test "on tangles of 24 waiters, the heuristics average within 10% of the cheapes
   }
 
   expect cheapest < estimated and estimated * 100 <= cheapest * 110
+}
+
+// Every set of these waiters that costs less than the limit.
+fn sets_cheaper_than(waiters: [Waiter<Int>], limit: i128) -> List<List<Int>> {
+  var found: List<List<Int>> = [[]]
+  for waiter in waiters {
+    found.append(found.map(ids => ids + [waiter.id]).filter(ids => cost_of(waiters, ids) < limit))
+  }
+
+  found
+}
+
+// The first few tangles that are a single core, and whose cheapest set the heuristics miss.
+fn hard_cores(size: Size) -> List<List<Waiter<Int>>> {
+  var found = List<List<Waiter<Int>>>()
+  for seed in 0..1000 {
+    waiters = random_tangle(seed, size)
+    guess = analyze(waiters, exact_up_to: 0)
+    if guess.cores[0].size == size
+        and analyze(waiters, exact_up_to: 99).cancel_cost < guess.cancel_cost {
+      found.push(waiters)
+      if found.size == 3 { return found }
+    }
+  }
+
+  panic("the heuristics seldom miss on tangles of {size}, so these tests need a harder shape")
+}
+
+test "a core of up to 16 waiters loses the cheapest set that there is" {
+  for waiters in hard_cores(each(9..=16)) {
+    report = analyze(waiters)
+    expect_sound_cancel(waiters, report, stuck_after(waiters, []))
+    for cheaper in sets_cheaper_than(waiters, report.cancel_cost) {
+      expect not stuck_after(waiters, cheaper).is_empty()
+    }
+  }
+}
+
+test "a core of 17 is only searched if the caller raises the limit to 17" {
+  for waiters in hard_cores(17) {
+    guess = analyze(waiters, exact_up_to: 0)
+    expect analyze(waiters) == guess
+    expect analyze(waiters, exact_up_to: 17).cancel_cost < guess.cancel_cost
+  }
+}
+
+test "the limit is on each core, and not on the snapshot" {
+  behind = List.filled_by(20, n => Waiter { id: 100 + n, waits: :on(0) })
+  apart = Waiter { id: 200, waits: :on(200), cost: 7 }
+  for waiters in hard_cores(16) {
+    expect analyze([apart] + waiters + behind).cancel_cost == 7 + analyze(waiters).cancel_cost
+  }
 }
 
 test "the rules hold for small tangles" {

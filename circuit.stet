@@ -2,9 +2,11 @@
 // enough of its inputs have. The first gates stand for the waiters, in the snapshot's order, and
 // the inner gates after them stand for the conditions that are nested inside those.
 
-import ./encoding { gate_encodes, inputs_encode, is_circuit_of, is_waiter }
+import ./encoding { circuit_is_well_formed, gate_encodes, inputs_encode, is_circuit_of, is_waiter }
 import ./gates { is_wired }
-import ./stuck { Condition, Problem, Waiter, has_unique_ids, is_well_formed, names_only }
+import ./stuck {
+  Condition, Problem, Waiter, has_unique_ids, is_problem_of, is_well_formed, names, names_only,
+}
 
 // An input that's listed twice counts twice.
 pub data Gate { need: Size, inputs: List<Size> }
@@ -59,7 +61,8 @@ type Source<Id> { condition: read Condition<Id>, owner: Size }
 
 // This keeps a queue and doesn't recurse, so that no depth of nesting can overflow the stack.
 pub fn compile<Id: Key + Copy + Owned>(waiters: [Waiter<Id>]) -> Circuit fails Problem<Id> {
-  claim if is_well_formed(waiters) { succeeds }
+  claim succeeds == is_well_formed(waiters)
+  claim if fails problem { is_problem_of(waiters, problem) }
   claim if succeeds {
     result.waiter_count == waiters.size and is_circuit_of(waiters, result.gates)
   }
@@ -67,6 +70,7 @@ pub fn compile<Id: Key + Copy + Owned>(waiters: [Waiter<Id>]) -> Circuit fails P
   positions = positions_of(waiters)
   var sources = List<Source<Id>>(), gates = List<Gate>()
   for owner, waiter in waiters {
+    invariant every source in sources { is_owned(waiters, source) }
     invariant sources.size == owner
       and every at in 0..owner { identical(sources[at].condition, waiters[at].waits) }
 
@@ -78,6 +82,7 @@ pub fn compile<Id: Key + Copy + Owned>(waiters: [Waiter<Id>]) -> Circuit fails P
       gate_encodes(waiters, meanings_of(sources), number, gate)
     }
 
+    invariant every source in sources { is_owned(waiters, source) }
     invariant if is_well_formed(waiters) {
       every source in sources { names_only(source.condition, waiters) }
     }
@@ -90,6 +95,7 @@ pub fn compile<Id: Key + Copy + Owned>(waiters: [Waiter<Id>]) -> Circuit fails P
     gates.push(gate)
   }
 
+  proof circuit_is_well_formed(waiters, meanings_of(sources), gates)
   Circuit.new(waiters.size, gates)
 }
 
@@ -103,6 +109,9 @@ fn make_gate<Id: Key + Copy + Owned>(
   proved require is_index_of(waiters, positions)
     and waiters.size <= sources.size
     and number < sources.size
+  proved require every source in sources { is_owned(waiters, source) }
+  claim every source in sources { is_owned(waiters, source) }
+  claim if fails problem { is_problem_of(waiters, problem) }
   claim sources.size >= old sources.size
     and every at, source in old sources { identical(sources[at].condition, source.condition) }
   claim if succeeds { gate_encodes(waiters, meanings_of(sources), number, result) }
@@ -119,6 +128,7 @@ fn make_gate<Id: Key + Copy + Owned>(
   parts = parts_of(condition)
   var inputs = List<Size>()
   for done, part in parts {
+    invariant every source in sources { is_owned(waiters, source) }
     invariant inputs_encode(waiters, meanings_of(sources), number, inputs, parts[..done])
 
     if part is :on(id) {
@@ -134,6 +144,7 @@ fn make_gate<Id: Key + Copy + Owned>(
 
 fn positions_of<Id: Key + Copy + Owned>(waiters: [Waiter<Id>]) -> Map<Id, Size> fails Problem<Id> {
   claim succeeds == has_unique_ids(waiters)
+  claim if fails problem { is_problem_of(waiters, problem) }
   claim if succeeds { is_index_of(waiters, result) }
 
   var positions = Map<Id, Size>()
@@ -175,4 +186,11 @@ spec fn is_index_of<Id: Key>(waiters: [Waiter<Id>], positions: Map<Id, Size>) ->
 
 spec fn meanings_of<Id>(sources: [Source<Id>]) -> [Condition<Id>] {
   sources.map(source => source.condition)
+}
+
+// Whoever the source names is named in its owner's condition.
+spec fn is_owned<Id: Key>(waiters: [Waiter<Id>], source: Source<Id>) -> Bool {
+  source.owner < waiters.size and every id: Id {
+    if names(source.condition, id) { names(waiters[source.owner].waits, id) }
+  }
 }

@@ -3,7 +3,7 @@
 
 import ./circuit { Gate }
 import ./gates { count_grows, is_earned, is_settled, is_looser, stays_shut, stricter_stays_shut }
-import ./stuck { Condition, Waiter, has_unique_ids, is_met, is_release_order, is_stuck }
+import ./stuck { Condition, Waiter, has_unique_ids, is_met, is_release_order, is_stuck, names_only }
 
 pub spec fn is_circuit_of<Id: Key>(waiters: [Waiter<Id>], gates: [Gate]) -> Bool {
   has_unique_ids(waiters)
@@ -61,6 +61,37 @@ pub spec fn inputs_encode<Id: Key>(
       max(waiters.size, number + 1) <= input < meanings.size
         and identical(meanings[input], parts[at])
     }
+  }
+}
+
+// A condition that has a gate names nobody outside the snapshot.
+proof fn gate_names_only<Id: Key>(
+  waiters: [Waiter<Id>],
+  meanings: [Condition<Id>],
+  gates: [Gate],
+  number: Int,
+) {
+  require encodes(waiters, meanings, gates) and 0 <= number < gates.size
+  claim names_only(meanings[number], waiters)
+  decreases gates.size - number
+
+  if meanings[number] is :nothing | :on(_) { return }
+
+  prove every input in gates[number].inputs {
+    if input >= waiters.size { input < gates.size and names_only(meanings[input], waiters) }
+  } by {
+    gate_names_only(waiters, meanings, gates, input)
+  }
+}
+
+pub proof fn circuit_is_well_formed<Id: Key>(
+  waiters: [Waiter<Id>],
+  meanings: [Condition<Id>],
+  gates: [Gate],
+) {
+  require encodes(waiters, meanings, gates)
+  claim every at in 0..waiters.size { names_only(waiters[at].waits, waiters) } by {
+    gate_names_only(waiters, meanings, gates, at)
   }
 }
 

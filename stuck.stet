@@ -69,7 +69,9 @@ pub data Report<Id> {
 // up in that limit can double the time that takes. A larger core gets a heuristic's answer.
 pub fn analyze<Id: Key + Copy + Owned>(waiters: [Waiter<Id>], exact_up_to: Size = 16) -> Report<Id>
     fails Problem<Id> {
-  claim if is_well_formed(waiters) { succeeds }
+  // A snapshot is refused exactly when an id is repeated or unknown, and the reason given is true.
+  claim succeeds == is_well_formed(waiters)
+  claim if fails problem { is_problem_of(waiters, problem) }
 
   // Everyone who is called free comes in an order that shows their condition being met.
   claim if succeeds { is_release_order(waiters, [], result.free) }
@@ -239,4 +241,24 @@ pub spec fn names_only<Id: Key>(condition: Condition<Id>, waiters: [Waiter<Id>])
 
 pub spec fn is_well_formed<Id: Key>(waiters: [Waiter<Id>]) -> Bool {
   has_unique_ids(waiters) and every waiter in waiters { names_only(waiter.waits, waiters) }
+}
+
+pub spec fn names<Id: Key>(condition: Condition<Id>, named: Id) -> Bool {
+  match condition {
+    :nothing => false
+    :on(id) => id == named
+    :all_of(parts) | :any_of(parts) | :at_least(_, parts) => any part in parts {
+      names(part, named)
+    }
+  }
+}
+
+pub spec fn is_problem_of<Id: Key>(waiters: [Waiter<Id>], problem: Problem<Id>) -> Bool {
+  match problem {
+    :duplicate(id) => any later in 0..waiters.size {
+      waiters[later].id == id and any earlier in 0..later { waiters[earlier].id == id }
+    }
+    :unknown(id, waits_on) => (every waiter in waiters { waiter.id != waits_on })
+      and any waiter in waiters { waiter.id == id and names(waiter.waits, waits_on) }
+  }
 }

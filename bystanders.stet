@@ -1,6 +1,7 @@
 // Explains what each stuck waiter outside the cores is caught behind.
 
 import ./progress { Progress }
+import ./stuck { joined }
 
 // A bystander, with positions in the snapshot in place of ids.
 pub data Trace { waiter: Size, blocked_by: List<Size>, nearest_core: Size }
@@ -10,10 +11,25 @@ pub fn trace_bystanders(progress: Progress, cores: [List<Size>]) -> List<Trace> 
     trace.waiter < progress.circuit.waiter_count and not progress.is_open[trace.waiter]
   }
 
+  // Whoever is stuck outside the cores is traced once.
+  claim every waiter in 0..progress.circuit.waiter_count {
+    result.map(trace => trace.waiter).count_of(waiter)
+      == Int(not progress.is_open[waiter] and not joined(cores).has(waiter))
+  }
+
   waiter_count = progress.circuit.waiter_count
   var nearest_core = List<Size?>.filled(waiter_count, none), queue = Deque<Size>()
   for core, members in cores {
-    for member in members {
+    invariant nearest_core.size == waiter_count and every waiter in 0..waiter_count {
+      (nearest_core[waiter] is not none) == joined(cores[..core]).has(waiter)
+    }
+
+    for at, member in members {
+      invariant nearest_core.size == waiter_count and every waiter in 0..waiter_count {
+        (nearest_core[waiter] is not none)
+          == (joined(cores[..core]).has(waiter) or members[..at].has(waiter))
+      }
+
       nearest_core[member] = core
       queue.push_back(member)
     }
@@ -23,6 +39,10 @@ pub fn trace_bystanders(progress: Progress, cores: [List<Size>]) -> List<Trace> 
   var held_up_by = List.filled(waiter_count, List<Size>())
   for waiter in 0..waiter_count {
     invariant every found in bystanders { found.0 < waiter_count and not progress.is_open[found.0] }
+    invariant every other in 0..waiter_count {
+      bystanders.map(found => found.0).count_of(other)
+        == Int(other < waiter and not progress.is_open[other] and not joined(cores).has(other))
+    }
 
     if progress.is_open[waiter] or nearest_core[waiter] is not none { continue }
     blocked_by = blockers(progress, waiter)

@@ -6,8 +6,10 @@
 
 import graph { Graph }
 import ./circuit { Circuit, Gate }
-import ./gates { is_looser, is_looser_gate, stays_shut }
+import ./gates { is_earned, is_looser, is_looser_gate, looser_opens_more, stays_shut }
 import ./progress { Progress }
+import ./stuck { joined }
+import ./tally { joined_counts }
 
 pub data Cores {
   // Each core's waiters, in the snapshot's order. The cores are in order of their first members.
@@ -17,7 +19,12 @@ pub data Cores {
 }
 
 pub fn find_cores(start: Progress) -> Cores {
+  proved require every at in 0..start.order.size { is_earned(start.circuit.gates, start.order, at) }
   claim is_looser(result.isolated.gates, start.circuit.gates)
+  claim every waiter in 0..start.circuit.waiter_count {
+    joined(result.members).count_of(waiter) <= Int(not start.is_open[waiter])
+  }
+
   claim every core in result.members {
     every member in core {
       member < start.circuit.waiter_count and stays_shut(result.isolated.gates, [], [], member)
@@ -30,6 +37,7 @@ pub fn find_cores(start: Progress) -> Cores {
     progress = Progress(isolated)
     if progress.order.size == open_before {
       members = stuck_waiters_by_label(progress, labels)
+      proof looser_opens_more(isolated.gates, start.circuit.gates, progress.order, start.order)
       return Cores { members, isolated }
     }
 
@@ -75,12 +83,22 @@ fn cut_inputs(gate: Gate, keep: fn(Size) -> Bool) -> Gate {
 
 fn stuck_waiters_by_label(progress: Progress, labels: [u32]) -> List<List<Size>> {
   claim every group in result { are_stuck_waiters(progress, group) }
+  claim every waiter in 0..progress.circuit.waiter_count {
+    joined(result).count_of(waiter) == Int(not progress.is_open[waiter])
+  }
 
   var groups = Map<u32, List<Size>>()
   for waiter in 0..progress.circuit.waiter_count {
+    invariant every _, group in groups { are_stuck_waiters(progress, group) }
+    invariant every other in 0..progress.circuit.waiter_count {
+      groups.values().sum(group => group.count_of(other))
+        == Int(other < waiter and not progress.is_open[other])
+    }
+
     if not progress.is_open[waiter] { groups.get_or_insert(labels[waiter], []).push(waiter) }
   }
 
+  proof joined_counts(groups.values())
   groups.values()
 }
 

@@ -67,3 +67,16 @@ pub proof fn stricter_stays_shut(loose: [Gate], strict: [Gate], group: [Size], g
   require is_looser(loose, strict) and stays_shut(loose, [], group, gate)
   claim stays_shut(strict, [], group, gate)
 }
+
+// Gates that opened by themselves are in every settled set, even of a looser circuit.
+pub proof fn looser_opens_more(loose: [Gate], strict: [Gate], open: [Size], order: [Size]) {
+  require is_looser(loose, strict) and is_settled(loose, open)
+  require every at in 0..order.size { is_earned(strict, order, at) }
+  claim every gate in order { open.has(gate) }
+  decreases order.size
+
+  last = order.last() else return
+  looser_opens_more(loose, strict, open, order[..order.size - 1])
+  prove is_earned(strict, order, order.size - 1)
+  supply_grows(strict[last].inputs, order[..order.size - 1], open)
+}

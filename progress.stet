@@ -106,6 +106,10 @@ pub fn Progress.rewind(edit self, mark: Size) {
   }
 }
 
+pub proof fn Progress.lists_open_gates_once(self) {
+  claim every gate in 0..@is_open.size { @order.count_of(gate) == Int(@is_open[gate]) }
+}
+
 // These two take a Progress's fields, since they run while those don't agree.
 
 fn open(edit is_open: List<Bool>, edit order: List<Size>, gate: Size) {

@@ -11,6 +11,7 @@ import ./encoding {
 }
 import ./gates { is_earned, is_settled }
 import ./progress { Progress }
+import ./tally { ids_of_waiters, joined_ids, three_lists_have_everyone }
 import ./victims { choose_victims, total_cost }
 
 // What a waiter needs before it can proceed. Conditions nest to any depth.
@@ -73,6 +74,14 @@ pub fn analyze<Id: Key + Copy + Owned>(waiters: [Waiter<Id>], exact_up_to: Size 
   claim succeeds == is_well_formed(waiters)
   claim if fails problem { is_problem_of(waiters, problem) }
 
+  // Every waiter is reported exactly once: as free, in a core or as a bystander.
+  claim if succeeds {
+    is_everyone_once(
+      waiters,
+      result.free + joined(result.cores) + result.bystanders.map(bystander => bystander.id),
+    )
+  }
+
   // Everyone who is called free comes in an order that shows their condition being met.
   claim if succeeds { is_release_order(waiters, [], result.free) }
 
@@ -113,11 +122,19 @@ pub fn analyze<Id: Key + Copy + Owned>(waiters: [Waiter<Id>], exact_up_to: Size 
   var progress = Progress(circuit)
   free = free_ids(waiters, progress)
   cores = find_cores(progress)
-  bystanders = trace_bystanders(progress, cores.members).map(trace => Bystander {
+  traces = trace_bystanders(progress, cores.members)
+  bystanders = traces.map(trace => Bystander {
     id: waiters[trace.waiter].id,
     blocked_by: ids_of(waiters, trace.blocked_by),
     nearest_core: trace.nearest_core,
   })
+
+  core_ids = cores.members.map(core => ids_of(waiters, core))
+  spec behind = traces.map(trace => trace.waiter)
+  proof joined_ids(waiters, cores.members, core_ids)
+  proof ids_of_waiters(waiters, behind, bystanders.map(bystander => bystander.id))
+  proof progress.lists_open_gates_once()
+  proof three_lists_have_everyone(waiters, progress.order, joined(cores.members), behind)
 
   costs = waiters.map(waiter => waiter.cost)
   victims = choose_victims(cores, costs, exact_up_to)
@@ -132,7 +149,7 @@ pub fn analyze<Id: Key + Copy + Owned>(waiters: [Waiter<Id>], exact_up_to: Size 
 
   Report {
     free,
-    cores: cores.members.map(core => ids_of(waiters, core)),
+    cores: core_ids,
     bystanders,
     cancel,
     cancel_cost: total_cost(victims, costs),
@@ -219,6 +236,15 @@ pub spec fn is_release_order<Id: Key>(waiters: [Waiter<Id>], given: [Id], order:
 pub spec fn is_stuck<Id: Key>(waiters: [Waiter<Id>], given: [Id], id: Id) -> Bool {
   every order: List<Id> {
     if is_release_order(waiters, given, order) { not order.has(id) }
+  }
+}
+
+pub spec fn joined<T: Exact>(groups: [List<T>]) -> [T] { groups.flat_map(group => group) }
+
+// The list has each waiter's id once, and nothing else.
+pub spec fn is_everyone_once<Id: Key>(waiters: [Waiter<Id>], ids: [Id]) -> Bool {
+  (every waiter in waiters { ids.count_of(waiter.id) == 1 }) and every id in ids {
+    any waiter in waiters { waiter.id == id }
   }
 }
 

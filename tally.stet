@@ -1,0 +1,68 @@
+// Lemmas for counting how often a waiter is reported. Nothing here is compiled.
+
+import ./encoding { ids_among }
+import ./stuck { Waiter, has_unique_ids, is_everyone_once, joined }
+
+pub proof fn joined_counts(groups: [List<Size>]) {
+  claim every gate: Size {
+    joined(groups).count_of(gate) == groups.sum(group => group.count_of(gate))
+  }
+}
+
+proof fn ids_of_both<Id: Key>(waiters: [Waiter<Id>], first: [Size], second: [Size]) {
+  claim ids_among(waiters, first + second) == ids_among(waiters, first) + ids_among(waiters, second)
+  decreases second.size
+
+  if second.size > 0 { ids_of_both(waiters, first, second[..second.size - 1]) }
+}
+
+pub proof fn joined_ids<Id: Key>(waiters: [Waiter<Id>], groups: [List<Size>], ids: [List<Id>]) {
+  require ids.size == groups.size
+    and every at, group in groups { ids[at] == ids_among(waiters, group) }
+  claim joined(ids) == ids_among(waiters, joined(groups))
+  decreases groups.size
+
+  last = groups.last() else return
+  joined_ids(waiters, groups[..groups.size - 1], ids[..groups.size - 1])
+  ids_of_both(waiters, joined(groups[..groups.size - 1]), last)
+}
+
+pub proof fn ids_of_waiters<Id: Key>(waiters: [Waiter<Id>], gates: [Size], ids: [Id]) {
+  require ids.size == gates.size
+    and every at, gate in gates { gate < waiters.size and ids[at] == waiters[gate].id }
+  claim ids == ids_among(waiters, gates)
+  decreases gates.size
+
+  if gates.size > 0 {
+    ids_of_waiters(waiters, gates[..gates.size - 1], ids[..gates.size - 1])
+  }
+}
+
+proof fn id_count<Id: Key>(waiters: [Waiter<Id>], gates: [Size], at: Size) {
+  require has_unique_ids(waiters) and at < waiters.size
+  claim ids_among(waiters, gates).count_of(waiters[at].id) == gates.count_of(at)
+  decreases gates.size
+
+  if gates.size > 0 { id_count(waiters, gates[..gates.size - 1], at) }
+}
+
+pub proof fn three_lists_have_everyone<Id: Key>(
+  waiters: [Waiter<Id>],
+  first: [Size],
+  second: [Size],
+  third: [Size],
+) {
+  require has_unique_ids(waiters)
+  require every at in 0..waiters.size {
+    first.count_of(at) + second.count_of(at) + third.count_of(at) == 1
+  }
+
+  spec ids = ids_among(waiters, first) + ids_among(waiters, second) + ids_among(waiters, third)
+  claim is_everyone_once(waiters, ids)
+
+  prove every at in 0..waiters.size { ids.count_of(waiters[at].id) == 1 } by {
+    id_count(waiters, first, at)
+    id_count(waiters, second, at)
+    id_count(waiters, third, at)
+  }
+}

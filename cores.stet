@@ -4,8 +4,8 @@
 // stuck gates into strongly connected components, counts every wait that leaves a component as met,
 // and sees what opens. That can break a component up, so it repeats until nothing more does.
 
-import graph { Graph }
 import ./circuit { Circuit, Gate }
+import ./components { component_labels }
 import ./gates { is_earned, is_looser, is_looser_gate, looser_opens_more, stays_shut }
 import ./progress { Progress }
 import ./stuck { joined }
@@ -46,31 +46,24 @@ pub fn find_cores(start: Progress) -> Cores {
   }
 }
 
-// An open gate waits on nothing, so it's a component by itself.
-fn component_labels(progress: Progress) -> List<u32> {
-  gates = progress.circuit.gates
-  waits = Graph.filled_by(gates.size, (edit edges, gate) => {
-    if not progress.is_open[gate] {
-      for input in gates[gate].inputs { edges.add(input) }
-    }
-  })
-
-  waits.strongly_connected_components().labels
-}
-
-// Counts each wait on a waiter with another label as met. An inner gate is never cut off, since
+// Counts each wait on a waiter in another component as met. An inner gate is never cut off, since
 // it's part of its own waiter's condition, and may be impossible whoever is released.
-fn isolate(circuit: Circuit, labels: [u32]) -> Circuit {
+fn isolate(circuit: Circuit, labels: [Size]) -> Circuit {
   claim is_looser(result.gates, circuit.gates) and result.waiter_count == circuit.waiter_count
 
   var gates = List<Gate>()
   for number, gate in circuit.gates {
     gates.push(
-      cut_inputs(gate, input => input >= circuit.waiter_count or labels[input] == labels[number])
+      cut_inputs(gate, input => input >= circuit.waiter_count or is_within(labels, number, input))
     )
   }
 
   Circuit(circuit.waiter_count, gates)
+}
+
+// An open gate is in no component.
+fn is_within(labels: [Size], gate: Size, input: Size) -> Bool {
+  labels[gate] != 0 and labels[input] == labels[gate]
 }
 
 // Keeps some of a gate's inputs, and counts the rest as met.
@@ -81,13 +74,13 @@ fn cut_inputs(gate: Gate, keep: fn(Size) -> Bool) -> Gate {
   Gate { need: max(gate.need - (gate.inputs.size - inputs.size), 0), inputs }
 }
 
-fn stuck_waiters_by_label(progress: Progress, labels: [u32]) -> List<List<Size>> {
+fn stuck_waiters_by_label(progress: Progress, labels: [Size]) -> List<List<Size>> {
   claim every group in result { are_stuck_waiters(progress, group) }
   claim every waiter in 0..progress.circuit.waiter_count {
     joined(result).count_of(waiter) == Int(not progress.is_open[waiter])
   }
 
-  var groups = Map<u32, List<Size>>()
+  var groups = Map<Size, List<Size>>()
   for waiter in 0..progress.circuit.waiter_count {
     invariant every _, group in groups { are_stuck_waiters(progress, group) }
     invariant every other in 0..progress.circuit.waiter_count {

@@ -80,3 +80,40 @@ pub proof fn looser_opens_more(loose: [Gate], strict: [Gate], open: [Size], orde
   prove is_earned(strict, order, order.size - 1)
   supply_grows(strict[last].inputs, order[..order.size - 1], open)
 }
+
+// No shut gate in the part has a shut input outside it.
+pub spec fn is_closed(gates: [Gate], open: [Size], part: [Size]) -> Bool {
+  every number, gate in gates {
+    if part.has(number) and not open.has(number) {
+      every input in gate.inputs { open.has(input) or part.has(input) }
+    }
+  }
+}
+
+// One gate waits on the other, directly or through other shut gates, or they're the same gate.
+pub spec fn reaches(gates: [Gate], open: [Size], first: Size, last: Size) -> Bool {
+  every part: List<Size> {
+    if is_closed(gates, open, part) and part.has(first) { part.has(last) }
+  }
+}
+
+// Just the open gates have the label 0, and no shut gate waits on one with a higher label.
+pub spec fn labels_descend(gates: [Gate], open: [Size], labels: [Size]) -> Bool {
+  labels.size == gates.size and every number, gate in gates {
+    if open.has(number) {
+      labels[number] == 0
+    } else {
+      labels[number] > 0
+        and every input in gate.inputs { input < labels.size and labels[input] <= labels[number] }
+    }
+  }
+}
+
+// Shut gates that have the same label wait on each other.
+pub spec fn labels_connect(gates: [Gate], open: [Size], labels: [Size]) -> Bool {
+  every first in 0..labels.size {
+    every last in 0..labels.size {
+      if labels[first] > 0 and labels[first] == labels[last] { reaches(gates, open, first, last) }
+    }
+  }
+}

@@ -51,6 +51,20 @@ pub spec fn stays_shut(gates: [Gate], given: [Size], group: [Size], gate: Size) 
   }
 }
 
+pub proof fn stays_shut_with_fewer(
+  gates: [Gate],
+  given: [Size],
+  group: [Size],
+  fewer_given: [Size],
+  other_group: [Size],
+  gate: Size,
+) {
+  require stays_shut(gates, given, group, gate)
+    and every forced in fewer_given { given.has(forced) }
+  require every other in other_group { given.has(other) or group.has(other) }
+  claim stays_shut(gates, fewer_given, other_group, gate)
+}
+
 // Whatever supplies one of the strict gates also supplies the loose gate with the same number.
 pub spec fn is_looser(loose: [Gate], strict: [Gate]) -> Bool {
   loose.size == strict.size
@@ -115,5 +129,54 @@ pub spec fn labels_connect(gates: [Gate], open: [Size], labels: [Size]) -> Bool 
     every last in 0..labels.size {
       if labels[first] > 0 and labels[first] == labels[last] { reaches(gates, open, first, last) }
     }
+  }
+}
+
+// The gates, out of this many, that pass a test.
+pub spec fn gates_where(count: Size, passes: fn(Size) -> Bool) -> [Size] {
+  claim result.size <= count
+    and every gate: Size { result.has(gate) == (gate < count and passes(gate)) }
+  decreases count
+
+  if count == 0 { return [] }
+  earlier = gates_where(count - 1, passes)
+  if passes(count - 1) { earlier + [count - 1] } else { earlier }
+}
+
+// Forcing the given gates opens the freed ones.
+pub spec fn frees(gates: [Gate], given: [Size], freed: [Size]) -> Bool {
+  every open: List<Size> {
+    if is_settled(gates, open) and every gate in given { open.has(gate) } {
+      every gate in freed { open.has(gate) }
+    }
+  }
+}
+
+// Forcing the given gates opens the gate of every waiter.
+pub spec fn frees_all(gates: [Gate], waiter_count: Size, given: [Size]) -> Bool {
+  (every gate in given { gate < waiter_count }) and every open: List<Size> {
+    if is_settled(gates, open) and every gate in given { open.has(gate) } {
+      every waiter in 0..waiter_count { open.has(waiter) }
+    }
+  }
+}
+
+// Gates that are earned are freed by those that were forced before them.
+pub proof fn earned_are_freed(gates: [Gate], order: [Size], start: Int) {
+  require 0 <= start <= order.size and every at in start..order.size { is_earned(gates, order, at) }
+  claim frees(gates, order[..start], order)
+  decreases order.size
+
+  if order.size == start { return }
+
+  last = order.size - 1
+  earned_are_freed(gates, order[..last], start)
+  prove is_earned(gates, order, last)
+  prove every open: List<Size> {
+    if is_settled(gates, open) and every gate in order[..last] { open.has(gate) } {
+      open.has(order[last])
+    }
+  } by {
+    supply_grows(gates[order[last]].inputs, order[..last], open)
   }
 }

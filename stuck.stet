@@ -9,7 +9,7 @@ import ./encoding {
   core_is_stuck, earned_gates_release, ids_among, is_circuit_of, none_can_be_spared,
   shut_gate_is_stuck,
 }
-import ./gates { is_earned, is_settled }
+import ./gates { earned_are_freed, frees_all, is_earned, is_settled, stricter_stays_shut }
 import ./progress { Progress }
 import ./tally { ids_of_waiters, joined_ids, three_lists_have_everyone }
 import ./victims { choose_victims, total_cost }
@@ -99,16 +99,10 @@ pub fn analyze<Id: Key + Copy + Owned>(waiters: [Waiter<Id>], exact_up_to: Size 
     }) and every bystander in result.bystanders { is_stuck(waiters, [], bystander.id) }
   }
 
-  // Canceling the proposed set frees everyone else. That nobody is left over is checked on each
-  // call.
+  // Canceling the proposed set frees everyone else.
   claim if succeeds {
-    is_release_order(waiters, result.free + result.cancel, result.after_cancel)
-  }
-
-  claim if succeeds {
-    every waiter in waiters {
-      (result.free + result.cancel + result.after_cancel).has(waiter.id)
-    }
+    is_everyone_once(waiters, result.free + result.cancel + result.after_cancel)
+      and is_release_order(waiters, result.free + result.cancel, result.after_cancel)
   }
 
   // Spare any one of the set, and that one stays stuck.
@@ -139,6 +133,11 @@ pub fn analyze<Id: Key + Copy + Owned>(waiters: [Waiter<Id>], exact_up_to: Size 
   costs = waiters.map(waiter => waiter.cost)
   victims = choose_victims(cores, costs, exact_up_to)
   cancel = ids_of(waiters, victims)
+  prove every victim in victims { not progress.order.has(victim) } by {
+    stricter_stays_shut(cores.isolated.gates, circuit.gates, victims, victim)
+    earned_are_freed(circuit.gates, progress.order, 0)
+  }
+
   prove every core in cores.members {
     every id in ids_among(waiters, core) { is_stuck(waiters, [], id) }
   } by {
@@ -153,7 +152,6 @@ pub fn analyze<Id: Key + Copy + Owned>(waiters: [Waiter<Id>], exact_up_to: Size 
     bystanders,
     cancel,
     cancel_cost: total_cost(victims, costs),
-    // allow(slow-guard): The victims are checked once, in one pass.
     after_cancel: ids_freed_by(waiters, edit progress, victims),
   }
 }
@@ -182,18 +180,34 @@ fn ids_freed_by<Id: Key + Copy + Owned>(
   edit progress: Progress,
   victims: [Size],
 ) -> List<Id> {
-  require victims.all(victim => victim < waiters.size)
   proved require is_circuit_of(waiters, progress.circuit.gates)
+    and is_settled(progress.circuit.gates, progress.order)
+  proved require frees_all(progress.circuit.gates, waiters.size, victims)
+  proved require every victim in victims {
+    victims.count_of(victim) == 1 and not progress.order.has(victim)
+  }
+
   proved require every at in 0..progress.order.size {
     is_earned(progress.circuit.gates, progress.order, at)
   }
 
   spec given = ids_among(waiters, old progress.order) + ids_among(waiters, victims)
-  claim is_release_order(waiters, given, result)
-  claim every waiter in waiters { given.has(waiter.id) or result.has(waiter.id) }
+  claim is_release_order(waiters, given, result) and is_everyone_once(waiters, given + result)
 
+  spec before = progress.order
   first_freed = progress.force(victims)
-  if progress.is_open[..waiters.size].has(false) { panic("canceling the victims frees everyone") }
+  prove is_settled(progress.circuit.gates, progress.order)
+  spec forced = progress.order[before.size..first_freed]
+  spec freed = progress.order[first_freed..]
+  prove progress.order == before + forced + freed
+  proof progress.lists_open_gates_once()
+  prove every at in 0..waiters.size { progress.order.count_of(at) == 1 }
+  prove every at in 0..waiters.size {
+    before.count_of(at) + forced.count_of(at) + freed.count_of(at) == 1
+  }
+
+  prove every at in 0..waiters.size { forced.has(at) == victims.has(at) }
+  proof three_lists_have_everyone(waiters, before, victims, freed)
 
   proof earned_gates_release(waiters, progress.circuit.gates, progress.order, first_freed, given)
   ids_of(waiters, progress.order[first_freed..])

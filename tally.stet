@@ -9,6 +9,13 @@ pub proof fn joined_counts(groups: [List<Size>]) {
   }
 }
 
+pub proof fn distinct_are_few(gates: [Size], count: Size) {
+  require every gate in gates { gate < count and gates.count_of(gate) <= 1 }
+  claim gates.size <= count
+
+  pigeonhole_in_range(gates, gate => gate, 0, count)
+}
+
 proof fn ids_of_both<Id: Key>(waiters: [Waiter<Id>], first: [Size], second: [Size]) {
   claim ids_among(waiters, first + second) == ids_among(waiters, first) + ids_among(waiters, second)
   decreases second.size

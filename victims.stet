@@ -3,7 +3,7 @@
 
 import ./cheapest { find_cheaper }
 import ./cores { Cores }
-import ./gates { stays_shut }
+import ./gates { earned_are_freed, frees, frees_all, stays_shut }
 import ./hubs { Demand }
 import ./progress { Progress }
 import ./prune { prune }
@@ -11,11 +11,41 @@ import ./stuck { Cost }
 
 // Returns waiters whose canceling frees every core, and none that can be spared, in order.
 pub fn choose_victims(cores: Cores, costs: [Cost], exact_up_to: Size) -> List<Size> {
-  claim every victim in result { stays_shut(cores.isolated.gates, [], result, victim) }
+  claim frees_all(cores.isolated.gates, cores.isolated.waiter_count, result)
+  claim every victim in result {
+    result.count_of(victim) == 1 and stays_shut(cores.isolated.gates, [], result, victim)
+  }
+
+  var progress = Progress(cores.isolated)
+  proof earned_are_freed(cores.isolated.gates, progress.order, 0)
+  enough = make_enough(edit progress, propose(cores, costs, exact_up_to))
 
   // Even the cheapest set may hold a needless waiter, if that one costs nothing.
-  var progress = Progress(cores.isolated)
-  prune(edit progress, propose(cores, costs, exact_up_to)).sorted()
+  prune(edit progress, enough).sorted()
+}
+
+// The proposed waiters, and then any that they'd leave stuck. So a poor proposal only makes the
+// answer cost more. It leaves `progress` as it found it.
+fn make_enough(edit progress: Progress, proposed: [Size]) -> List<Size> {
+  proved require frees(progress.circuit.gates, [], progress.order)
+  claim identical(progress.circuit, old progress.circuit) and progress.order == old progress.order
+  claim frees_all(progress.circuit.gates, progress.circuit.waiter_count, result)
+
+  waiter_count = progress.circuit.waiter_count
+  var enough = proposed.filter(gate => gate < waiter_count)
+  spec forced = enough
+  mark = progress.order.size
+  first_freed = progress.force(enough)
+  proof earned_are_freed(progress.circuit.gates, progress.order, first_freed)
+  for waiter in 0..waiter_count {
+    invariant forced.is_prefix_of(enough) and every gate in enough { gate < waiter_count }
+    invariant every other in 0..waiter { progress.order.has(other) or enough.has(other) }
+
+    if not progress.is_open[waiter] { enough.push(waiter) }
+  }
+
+  progress.rewind(mark)
+  enough
 }
 
 // Nothing that's proved depends on what this returns, so any heuristic can go here.

@@ -1,0 +1,18 @@
+import ./circuit { compile }
+import ./stuck { Waiter }
+
+test "whoever a proposal would leave stuck is added to it" {
+  circuit = compile<Int>([
+    Waiter { id: 0, waits: :on(1) },
+    Waiter { id: 1, waits: :all_of([:nothing, :on(0)]) },
+    Waiter { id: 2, waits: :on(2) },
+  ])
+
+  var progress = Progress(circuit)
+  expect make_enough(edit progress, [2, 1]) == [2, 1]
+  expect make_enough(edit progress, [1]) == [1, 2]
+  expect make_enough(edit progress, []) == [0, 1, 2]
+
+  // Gate 3 is the `:nothing`, and only a waiter can be canceled.
+  expect make_enough(edit progress, [3, 2, 0]) == [2, 0]
+}

@@ -108,7 +108,7 @@ pub spec fn ids_among<Id: Key>(waiters: [Waiter<Id>], gates: [Size]) -> [Id] {
 }
 
 // Whether an input counts as met, when these waiters are released.
-spec fn counts<Id: Key>(
+pub spec fn counts<Id: Key>(
   waiters: [Waiter<Id>],
   meanings: [Condition<Id>],
   input: Size,
@@ -122,7 +122,7 @@ spec fn counts<Id: Key>(
 }
 
 // A condition is met exactly when enough of its gate's inputs count.
-proof fn met_by_inputs<Id: Key>(
+pub proof fn met_by_inputs<Id: Key>(
   waiters: [Waiter<Id>],
   meanings: [Condition<Id>],
   number: Int,

@@ -5,6 +5,7 @@ pub module
 import ./bystanders { trace_bystanders }
 import ./circuit { compile }
 import ./cores { find_cores }
+import ./deadlocks { freed_are_not_stuck }
 import ./encoding {
   core_is_stuck, earned_gates_release, ids_among, is_circuit_of, none_can_be_spared,
   shut_gate_is_stuck,
@@ -99,6 +100,13 @@ pub fn analyze<Id: Key + Copy + Owned>(waiters: [Waiter<Id>], exact_up_to: Size 
     }) and every bystander in result.bystanders { is_stuck(waiters, [], bystander.id) }
   }
 
+  // Releasing the cores frees every bystander.
+  claim if succeeds {
+    every bystander in result.bystanders {
+      not is_stuck(waiters, joined(result.cores), bystander.id)
+    }
+  }
+
   // Canceling the proposed set frees everyone else.
   claim if succeeds {
     is_everyone_once(waiters, result.free + result.cancel + result.after_cancel)
@@ -129,6 +137,9 @@ pub fn analyze<Id: Key + Copy + Owned>(waiters: [Waiter<Id>], exact_up_to: Size 
   proof ids_of_waiters(waiters, behind, bystanders.map(bystander => bystander.id))
   proof progress.lists_open_gates_once()
   proof three_lists_have_everyone(waiters, progress.order, joined(cores.members), behind)
+
+  proof freed_are_not_stuck(waiters, circuit.gates, joined(cores.members))
+  prove every trace in traces { not joined(core_ids).has(waiters[trace.waiter].id) }
 
   costs = waiters.map(waiter => waiter.cost)
   victims = choose_victims(cores, costs, exact_up_to)
@@ -253,7 +264,18 @@ pub spec fn is_stuck<Id: Key>(waiters: [Waiter<Id>], given: [Id], id: Id) -> Boo
   }
 }
 
-pub spec fn joined<T: Exact>(groups: [List<T>]) -> [T] { groups.flat_map(group => group) }
+pub spec fn joined<T: Key>(groups: [List<T>]) -> [T] {
+  claim every group in groups {
+    every item in group { result.has(item) }
+  }
+
+  claim every item in result {
+    any group in groups { group.has(item) }
+  }
+
+  last = groups.last() else return []
+  joined(groups[..groups.size - 1]) + last
+}
 
 // The list has each waiter's id once, and nothing else.
 pub spec fn is_everyone_once<Id: Key>(waiters: [Waiter<Id>], ids: [Id]) -> Bool {

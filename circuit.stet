@@ -3,7 +3,7 @@
 // the inner gates after them stand for the conditions that are nested inside those.
 
 import ./encoding { circuit_is_well_formed, gate_encodes, inputs_encode, is_circuit_of, is_waiter }
-import ./gates { is_wired }
+import ./gates { is_nested, is_wired }
 import ./stuck {
   Condition, Problem, Waiter, has_unique_ids, is_problem_of, is_well_formed, names, names_only,
 }
@@ -64,7 +64,9 @@ pub fn compile<Id: Key + Copy + Owned>(waiters: [Waiter<Id>]) -> Circuit fails P
   claim succeeds == is_well_formed(waiters)
   claim if fails problem { is_problem_of(waiters, problem) }
   claim if succeeds {
-    result.waiter_count == waiters.size and is_circuit_of(waiters, result.gates)
+    result.waiter_count == waiters.size
+      and is_circuit_of(waiters, result.gates)
+      and is_nested(result.gates, waiters.size)
   }
 
   positions = positions_of(waiters)
@@ -80,6 +82,10 @@ pub fn compile<Id: Key + Copy + Owned>(waiters: [Waiter<Id>]) -> Circuit fails P
   while gates.size < sources.size {
     invariant every number, gate in gates {
       gate_encodes(waiters, meanings_of(sources), number, gate)
+    }
+
+    invariant is_nested(gates, waiters.size) and every made in gates {
+      every input in made.inputs { input < sources.size }
     }
 
     invariant every source in sources { is_owned(waiters, source) }
@@ -115,6 +121,12 @@ fn make_gate<Id: Key + Copy + Owned>(
   claim sources.size >= old sources.size
     and every at, source in old sources { identical(sources[at].condition, source.condition) }
   claim if succeeds { gate_encodes(waiters, meanings_of(sources), number, result) }
+  claim if succeeds {
+    every input in result.inputs {
+      input < waiters.size or old sources.size <= input < sources.size
+    }
+  }
+
   claim if names_only((old sources)[number].condition, waiters) {
     succeeds
       and every at in old sources.size..sources.size { names_only(sources[at].condition, waiters) }
@@ -129,6 +141,10 @@ fn make_gate<Id: Key + Copy + Owned>(
   var inputs = List<Size>()
   for done, part in parts {
     invariant every source in sources { is_owned(waiters, source) }
+    invariant every input in inputs {
+      input < waiters.size or old sources.size <= input < sources.size
+    }
+
     invariant inputs_encode(waiters, meanings_of(sources), number, inputs, parts[..done])
 
     if part is :on(id) {

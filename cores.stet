@@ -7,10 +7,14 @@
 import ./circuit { Circuit, Gate }
 import ./components { component_labels }
 import ./gates {
-  earned_are_freed, frees, frees_all, is_earned, is_looser, is_looser_gate, looser_opens_more,
-  stays_shut,
+  earned_are_freed, frees_all, is_earned, is_knot, is_looser, is_looser_gate, is_nested,
+  looser_opens_more, stays_shut,
 }
-import ./isolation { freeing_carries_over, is_cut, is_isolated, is_kept }
+import ./isolation { is_cut, is_isolated, is_kept }
+import ./knots {
+  Round, component_is_knot, is_component, is_round, isolated_stands_in, nothing_more_opened,
+  stands_in_for,
+}
 import ./progress { Progress }
 import ./stuck { joined }
 import ./tally { distinct_are_few, joined_counts }
@@ -23,47 +27,60 @@ pub data Cores {
 }
 
 pub fn find_cores(start: Progress) -> Cores {
-  proved require every at in 0..start.order.size { is_earned(start.circuit.gates, start.order, at) }
-  claim is_looser(result.isolated.gates, start.circuit.gates)
-  claim every waiter in 0..start.circuit.waiter_count {
+  spec waiter_count = start.circuit.waiter_count
+  spec original = start.circuit.gates
+  proved require is_nested(original, waiter_count)
+  proved require every at in 0..start.order.size { is_earned(original, start.order, at) }
+  claim result.isolated.waiter_count == waiter_count
+    and stands_in_for(result.isolated.gates, original, waiter_count)
+  claim every waiter in 0..waiter_count {
     joined(result.members).count_of(waiter) <= Int(not start.is_open[waiter])
   }
 
   claim every core in result.members {
     every member in core {
-      member < start.circuit.waiter_count and stays_shut(result.isolated.gates, [], [], member)
+      member < waiter_count and stays_shut(result.isolated.gates, [], [], member)
     }
   }
 
-  // Whatever frees each core by itself frees everyone, and so does releasing the cores.
-  claim result.isolated.waiter_count == start.circuit.waiter_count
-    and frees_as_much(start.circuit, result.isolated)
-  claim frees_all(start.circuit.gates, start.circuit.waiter_count, joined(result.members))
+  // Each core is a deadlock, and releasing them all frees everyone.
+  claim every core in result.members { is_knot(original, waiter_count, core) }
+  claim frees_all(original, waiter_count, joined(result.members))
 
-  spec waiter_count = start.circuit.waiter_count
   var labels = component_labels(start), open_before = start.order.size
   var isolated = isolate(start.circuit, labels)
-  proof freeing_carries_over(start.circuit.gates, isolated.gates, waiter_count, start.order, labels)
+  spec var round = round_of(start, labels, isolated)
   loop {
-    invariant isolated.waiter_count == waiter_count and frees_as_much(start.circuit, isolated)
+    invariant is_round(round) and stands_in_for(round.gates, original, waiter_count)
+    invariant round.waiter_count == waiter_count
+      and isolated.waiter_count == waiter_count
+      and round.labels == labels
+      and round.isolated == isolated.gates
+      and round.open.size == open_before
+      and round.open.all_distinct(gate => gate)
 
+    proof isolated_stands_in(round, original)
     progress = Progress(isolated)
     if progress.order.size == open_before {
+      proof nothing_more_opened(round, progress.order)
       members = stuck_waiters_by_label(progress, labels)
-      proof looser_opens_more(isolated.gates, start.circuit.gates, progress.order, start.order)
+      prove every core in members { is_knot(original, waiter_count, core) } by {
+        component_is_knot(round, core)
+      }
+
+      proof looser_opens_more(isolated.gates, original, progress.order, start.order)
       proof earned_are_freed(isolated.gates, progress.order, 0)
-      prove frees_all(isolated.gates, waiter_count, joined(members))
       spec in_cores = joined(members)
+      prove frees_all(isolated.gates, waiter_count, in_cores)
       prove in_cores.size <= waiter_count by { distinct_are_few(in_cores, waiter_count) }
-      prove frees_all(start.circuit.gates, waiter_count, in_cores)
+      prove frees_all(original, waiter_count, in_cores)
       return Cores { members, isolated }
     }
 
     (labels, open_before) = (component_labels(progress), progress.order.size)
-    spec before = isolated.gates
-    spec order = progress.order
-    isolated = isolate(isolated, labels)
-    proof freeing_carries_over(before, isolated.gates, waiter_count, order, labels)
+    next = isolate(isolated, labels)
+    spec round = round_of(progress, labels, next)
+    isolated = next
   }
 }
 
@@ -105,7 +122,10 @@ fn cut_inputs(gate: Gate, keep: fn(Size) -> Bool) -> Gate {
 }
 
 fn stuck_waiters_by_label(progress: Progress, labels: [Size]) -> List<List<Size>> {
+  proved require labels.size == progress.circuit.gates.size
+    and every gate in 0..labels.size { progress.is_open[gate] == (labels[gate] == 0) }
   claim every group in result { are_stuck_waiters(progress, group) }
+  claim every group in result { is_component(labels, progress.circuit.waiter_count, group) }
   claim every waiter in 0..progress.circuit.waiter_count {
     joined(result).count_of(waiter) == Int(not progress.is_open[waiter])
   }
@@ -113,6 +133,13 @@ fn stuck_waiters_by_label(progress: Progress, labels: [Size]) -> List<List<Size>
   var groups = Map<Size, List<Size>>()
   for waiter in 0..progress.circuit.waiter_count {
     invariant every _, group in groups { are_stuck_waiters(progress, group) }
+    invariant every label, group in groups {
+      group.size > 0 and every other in 0..progress.circuit.waiter_count {
+        group.has(other) == (other < waiter and labels[other] == label)
+      }
+    }
+
+    invariant every other in 0..waiter { labels[other] == 0 or groups.has(labels[other]) }
     invariant every other in 0..progress.circuit.waiter_count {
       groups.values().sum(group => group.count_of(other))
         == Int(other < waiter and not progress.is_open[other])
@@ -131,10 +158,12 @@ spec fn are_stuck_waiters(progress: Progress, gates: [Size]) -> Bool {
   }
 }
 
-pub spec fn frees_as_much(circuit: Circuit, isolated: Circuit) -> Bool {
-  every given: List<Size> {
-    if frees_all(isolated.gates, circuit.waiter_count, given) {
-      frees_all(circuit.gates, circuit.waiter_count, given)
-    }
+spec fn round_of(progress: Progress, labels: List<Size>, isolated: Circuit) -> Round {
+  Round {
+    waiter_count: isolated.waiter_count,
+    gates: progress.circuit.gates,
+    open: progress.order,
+    labels,
+    isolated: isolated.gates,
   }
 }

@@ -1,9 +1,18 @@
 // Carries what's known about a circuit's cores over to the waiters. Nothing here is compiled.
 
 import ./circuit { Gate }
-import ./encoding { counts, encodes, ids_among, is_circuit_of, met_by_inputs }
-import ./gates { count_grows, frees_all, gates_where, is_settled, is_supplied }
-import ./stuck { Condition, Waiter, is_met, is_release_order, is_stuck }
+import ./encoding {
+  counts, encodes, ids_among, gate_encodes, is_circuit_of, met_by_inputs, met_is_open,
+  shut_gate_is_stuck,
+}
+import ./gates {
+  count_grows, frees_all, gates_where, is_closed, is_knot, is_settled, is_supplied, leaves_knot,
+  reaches,
+}
+import ./stuck {
+  Condition, Waiter, blocks_itself, everyone_but, has_unique_ids, is_deadlock, is_met,
+  is_only_blocked_by, is_release_order, is_stuck,
+}
 
 // The gates of these waiters, and the inner gates whose conditions they meet.
 spec fn opened_by<Id: Key>(
@@ -96,6 +105,136 @@ pub proof fn freed_are_not_stuck<Id: Key>(waiters: [Waiter<Id>], gates: [Gate], 
       }
     } by {
       dead_end_is_settled(waiters, meanings, gates, given + order)
+    }
+  }
+}
+
+// An input is met, or else whoever blocks it is among these blockers.
+spec fn is_covered<Id: Key>(
+  waiters: [Waiter<Id>],
+  meanings: [Condition<Id>],
+  input: Size,
+  released: [Id],
+  blockers: [Id],
+) -> Bool {
+  if input < waiters.size {
+    released.has(waiters[input].id) or blockers.has(waiters[input].id)
+  } else {
+    input < meanings.size and is_only_blocked_by(meanings[input], released, blockers)
+  }
+}
+
+proof fn blocked_by_inputs<Id: Key>(
+  waiters: [Waiter<Id>],
+  meanings: [Condition<Id>],
+  number: Int,
+  gate: Gate,
+  released: [Id],
+  blockers: [Id],
+) {
+  require gate_encodes(waiters, meanings, number, gate) and not is_met(meanings[number], released)
+  claim is_only_blocked_by(meanings[number], released, blockers)
+    == every input in gate.inputs { is_covered(waiters, meanings, input, released, blockers) }
+}
+
+// The gates and the ids are of the same waiters.
+spec fn is_same_group<Id: Key>(waiters: [Waiter<Id>], members: [Size], group: [Id]) -> Bool {
+  every at in 0..waiters.size {
+    members.has(at) == group.has(waiters[at].id)
+      and members.has(at) != everyone_but(waiters, group).has(waiters[at].id)
+  }
+}
+
+proof fn knot_has_no_smaller_part<Id: Key>(
+  waiters: [Waiter<Id>],
+  meanings: [Condition<Id>],
+  gates: [Gate],
+  open: [Size],
+  members: [Size],
+  group: [Id],
+  part: [Id],
+  first: Size,
+) {
+  require encodes(waiters, meanings, gates)
+    and gates.size <= 1 << 48
+    and leaves_knot(gates, waiters.size, open, members)
+  require is_same_group(waiters, members, group) and blocks_itself(waiters, group, part)
+  require first < waiters.size and members.has(first) and part.has(waiters[first].id)
+  claim every last in 0..waiters.size {
+    if members.has(last) { part.has(waiters[last].id) }
+  }
+
+  released = everyone_but(waiters, group)
+  covered = gates_where(gates.size, gate => is_covered(waiters, meanings, gate, released, part))
+  prove every number in 0..gates.size {
+    if covered.has(number) and not open.has(number) {
+      every input in gates[number].inputs { covered.has(input) }
+    }
+  } by {
+    met_is_open(waiters, meanings, gates, open, number, released)
+    blocked_by_inputs(waiters, meanings, number, gates[number], released, part)
+  }
+
+  prove is_closed(gates, open, covered) and covered.has(first)
+  prove every last in members { reaches(gates, open, first, last) and covered.has(last) }
+}
+
+proof fn left_knot_is_deadlock<Id: Key>(
+  waiters: [Waiter<Id>],
+  meanings: [Condition<Id>],
+  gates: [Gate],
+  open: [Size],
+  members: [Size],
+) {
+  require has_unique_ids(waiters) and encodes(waiters, meanings, gates) and gates.size <= 1 << 48
+  require leaves_knot(gates, waiters.size, open, members)
+    and members.size > 0
+    and every member in members { member < waiters.size }
+
+  spec group = ids_among(waiters, members)
+  spec released = everyone_but(waiters, group)
+  claim is_deadlock(waiters, group) and every id in group { is_stuck(waiters, released, id) }
+
+  prove is_same_group(waiters, members, group) and group.has(waiters[members[0]].id)
+  prove every member in members {
+    not is_met(waiters[member].waits, released) and is_stuck(waiters, released, waiters[member].id)
+  } by {
+    met_is_open(waiters, meanings, gates, open, member, released)
+    shut_gate_is_stuck(waiters, gates, open, released, member)
+  }
+
+  prove every part: List<Id> {
+    if blocks_itself(waiters, group, part) and any id in group { part.has(id) } {
+      every id in group { part.has(id) }
+    }
+  } by {
+    prove every first in members {
+      if part.has(waiters[first].id) {
+        every last in members { part.has(waiters[last].id) }
+      }
+    } by {
+      knot_has_no_smaller_part(waiters, meanings, gates, open, members, group, part, first)
+    }
+  }
+}
+
+pub proof fn knot_is_deadlock<Id: Key>(waiters: [Waiter<Id>], gates: [Gate], members: [Size]) {
+  require is_circuit_of(waiters, gates)
+    and gates.size <= 1 << 48
+    and is_knot(gates, waiters.size, members)
+
+  spec group = ids_among(waiters, members)
+  spec is_proved = is_deadlock(waiters, group)
+    and every id in group { is_stuck(waiters, everyone_but(waiters, group), id) }
+  claim is_proved
+
+  prove every meanings: List<Condition<Id>> {
+    if encodes(waiters, meanings, gates) { is_proved }
+  } by {
+    prove every open: List<Size> {
+      if leaves_knot(gates, waiters.size, open, members) { is_proved }
+    } by {
+      left_knot_is_deadlock(waiters, meanings, gates, open, members)
     }
   }
 }

@@ -208,7 +208,7 @@ pub proof fn earned_gates_release<Id: Key>(
 }
 
 // Once no other gate can open, any condition that's met by open waiters has an open gate.
-proof fn met_is_open<Id: Key>(
+pub proof fn met_is_open<Id: Key>(
   waiters: [Waiter<Id>],
   meanings: [Condition<Id>],
   gates: [Gate],

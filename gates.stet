@@ -32,7 +32,7 @@ pub proof fn count_grows<T: Exact>(items: [T], strict: fn(T) -> Bool, loose: fn(
 }
 
 pub proof fn supply_grows(inputs: [Size], fewer: [Size], more: [Size]) {
-  require every gate in fewer { more.has(gate) }
+  require every input in inputs { more.has(input) or not fewer.has(input) }
   claim supply(inputs, fewer) <= supply(inputs, more)
 }
 
@@ -179,4 +179,32 @@ pub proof fn earned_are_freed(gates: [Gate], order: [Size], start: Int) {
   } by {
     supply_grows(gates[order[last]].inputs, order[..last], open)
   }
+}
+
+// No inner gate is an input of two different gates.
+pub spec fn is_nested(gates: [Gate], waiter_count: Int) -> Bool {
+  every later in 0..gates.size {
+    every earlier in 0..later {
+      every input in gates[earlier].inputs {
+        input < waiter_count or not gates[later].inputs.has(input)
+      }
+    }
+  }
+}
+
+// With these gates open, nothing else can open, and the waiters that are left are the group, whose
+// members all wait on each other.
+pub spec fn leaves_knot(gates: [Gate], waiter_count: Size, open: [Size], group: [Size]) -> Bool {
+  is_settled(gates, open)
+    and (every waiter in 0..waiter_count { open.has(waiter) != group.has(waiter) })
+    and every first in group {
+      every last in group { reaches(gates, open, first, last) }
+    }
+}
+
+// The gates of a deadlock's members.
+pub spec fn is_knot(gates: [Gate], waiter_count: Size, group: [Size]) -> Bool {
+  group.size > 0
+    and (every member in group { member < waiter_count })
+    and any open: List<Size> { leaves_knot(gates, waiter_count, open, group) }
 }

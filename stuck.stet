@@ -5,7 +5,7 @@ pub module
 import ./bystanders { trace_bystanders }
 import ./circuit { compile }
 import ./cores { find_cores }
-import ./deadlocks { freed_are_not_stuck }
+import ./deadlocks { freed_are_not_stuck, knot_is_deadlock }
 import ./encoding {
   core_is_stuck, earned_gates_release, ids_among, is_circuit_of, none_can_be_spared,
   shut_gate_is_stuck,
@@ -100,6 +100,18 @@ pub fn analyze<Id: Key + Copy + Owned>(waiters: [Waiter<Id>], exact_up_to: Size 
     }) and every bystander in result.bystanders { is_stuck(waiters, [], bystander.id) }
   }
 
+  // A core's members all wait on each other.
+  claim if succeeds {
+    every core in result.cores { is_deadlock(waiters, core) }
+  }
+
+  // They would stay stuck even if everyone outside the core were released.
+  claim if succeeds {
+    every core in result.cores {
+      every id in core { is_stuck(waiters, everyone_but(waiters, core), id) }
+    }
+  }
+
   // Releasing the cores frees every bystander.
   claim if succeeds {
     every bystander in result.bystanders {
@@ -137,6 +149,13 @@ pub fn analyze<Id: Key + Copy + Owned>(waiters: [Waiter<Id>], exact_up_to: Size 
   proof ids_of_waiters(waiters, behind, bystanders.map(bystander => bystander.id))
   proof progress.lists_open_gates_once()
   proof three_lists_have_everyone(waiters, progress.order, joined(cores.members), behind)
+
+  prove every at, core in core_ids {
+    is_deadlock(waiters, core)
+      and every id in core { is_stuck(waiters, everyone_but(waiters, core), id) }
+  } by {
+    knot_is_deadlock(waiters, circuit.gates, cores.members[at])
+  }
 
   proof freed_are_not_stuck(waiters, circuit.gates, joined(cores.members))
   prove every trace in traces { not joined(core_ids).has(waiters[trace.waiter].id) }
@@ -262,6 +281,50 @@ pub spec fn is_stuck<Id: Key>(waiters: [Waiter<Id>], given: [Id], id: Id) -> Boo
   every order: List<Id> {
     if is_release_order(waiters, given, order) { not order.has(id) }
   }
+}
+
+pub spec fn everyone_but<Id: Key>(waiters: [Waiter<Id>], group: [Id]) -> [Id] {
+  waiters.map(waiter => waiter.id).filter(id => not group.has(id))
+}
+
+// Everyone who is named in an unmet part of the condition is among these blockers.
+pub spec fn is_only_blocked_by<Id: Key>(
+  condition: Condition<Id>,
+  released: [Id],
+  blockers: [Id],
+) -> Bool {
+  is_met(condition, released) or match condition {
+    :nothing => true
+    :on(id) => blockers.has(id)
+    :all_of(parts) | :any_of(parts) | :at_least(_, parts) => every part in parts {
+      is_only_blocked_by(part, released, blockers)
+    }
+  }
+}
+
+// The members who are in this part of the group are only blocked by each other.
+pub spec fn blocks_itself<Id: Key>(waiters: [Waiter<Id>], group: [Id], part: [Id]) -> Bool {
+  every waiter in waiters {
+    if group.has(waiter.id) and part.has(waiter.id) {
+      is_only_blocked_by(waiter.waits, everyone_but(waiters, group), part)
+    }
+  }
+}
+
+// Even if everyone else is released, no member's condition is met, and each member waits on all the
+// others, directly or not. That is, no smaller part of the group is only blocked by itself.
+pub spec fn is_deadlock<Id: Key>(waiters: [Waiter<Id>], group: [Id]) -> Bool {
+  group.size > 0
+    and (every id in group {
+      any waiter in waiters {
+        waiter.id == id and not is_met(waiter.waits, everyone_but(waiters, group))
+      }
+    })
+    and every part: List<Id> {
+      if blocks_itself(waiters, group, part) and any id in group { part.has(id) } {
+        every id in group { part.has(id) }
+      }
+    }
 }
 
 pub spec fn joined<T: Key>(groups: [List<T>]) -> [T] {

@@ -12,8 +12,8 @@ import ./gates {
 }
 import ./isolation { is_cut, is_isolated, is_kept }
 import ./knots {
-  Round, component_is_knot, is_component, is_round, isolated_stands_in, nothing_more_opened,
-  stands_in_for,
+  Round, component_is_knot, components_cover_knots, covers_knots, is_component, is_round,
+  isolated_stands_in, nothing_more_opened, stands_in_for,
 }
 import ./progress { Progress }
 import ./stuck { joined }
@@ -43,8 +43,9 @@ pub fn find_cores(start: Progress) -> Cores {
     }
   }
 
-  // Each core is a deadlock, and releasing them all frees everyone.
+  // Each core is a deadlock, each deadlock is in a core, and releasing them all frees everyone.
   claim every core in result.members { is_knot(original, waiter_count, core) }
+  claim covers_knots(original, waiter_count, result.members)
   claim frees_all(original, waiter_count, joined(result.members))
 
   var labels = component_labels(start), open_before = start.order.size
@@ -68,6 +69,7 @@ pub fn find_cores(start: Progress) -> Cores {
         component_is_knot(round, core)
       }
 
+      proof components_cover_knots(round, original, members)
       proof looser_opens_more(isolated.gates, original, progress.order, start.order)
       proof earned_are_freed(isolated.gates, progress.order, 0)
       spec in_cores = joined(members)

@@ -9,6 +9,7 @@ import ./gates {
   count_grows, frees_all, gates_where, is_closed, is_knot, is_settled, is_supplied, leaves_knot,
   reaches,
 }
+import ./knots { covers_knots }
 import ./stuck {
   Condition, Waiter, blocks_itself, everyone_but, has_unique_ids, is_deadlock, is_met,
   is_only_blocked_by, is_release_order, is_stuck,
@@ -235,6 +236,121 @@ pub proof fn knot_is_deadlock<Id: Key>(waiters: [Waiter<Id>], gates: [Gate], mem
       if leaves_knot(gates, waiters.size, open, members) { is_proved }
     } by {
       left_knot_is_deadlock(waiters, meanings, gates, open, members)
+    }
+  }
+}
+
+// Whoever blocks a condition is in each closed part that has its gate.
+proof fn closed_has_blockers<Id: Key>(
+  waiters: [Waiter<Id>],
+  meanings: [Condition<Id>],
+  gates: [Gate],
+  released: [Id],
+  part: [Size],
+  number: Size,
+) {
+  spec open = opened_by(waiters, meanings, released)
+
+  require encodes(waiters, meanings, gates) and is_closed(gates, open, part)
+  require number < gates.size and part.has(number) and not open.has(number)
+
+  spec blockers = ids_among(waiters, part)
+  claim is_only_blocked_by(meanings[number], released, blockers)
+
+  decreases gates.size - number
+
+  if is_met(meanings[number], released) { return }
+
+  prove every input in gates[number].inputs {
+    is_covered(waiters, meanings, input, released, blockers)
+  } by {
+    if input >= waiters.size and not open.has(input) {
+      closed_has_blockers(waiters, meanings, gates, released, part, input)
+    }
+  }
+
+  blocked_by_inputs(waiters, meanings, number, gates[number], released, blockers)
+}
+
+spec fn gates_of<Id: Key>(waiters: [Waiter<Id>], group: [Id]) -> [Size] {
+  gates_where(waiters.size, gate => gate < waiters.size and group.has(waiters[gate].id))
+}
+
+proof fn deadlock_is_knot<Id: Key>(
+  waiters: [Waiter<Id>],
+  meanings: [Condition<Id>],
+  gates: [Gate],
+  group: [Id],
+) {
+  require has_unique_ids(waiters) and encodes(waiters, meanings, gates) and gates.size <= 1 << 48
+  require is_deadlock(waiters, group)
+
+  spec members = gates_of(waiters, group)
+  claim is_knot(gates, waiters.size, members)
+
+  released = everyone_but(waiters, group)
+  open = opened_by(waiters, meanings, released)
+  prove is_same_group(waiters, members, group)
+  prove any member in members { waiters[member].id == group[0] }
+  dead_end_is_settled(waiters, meanings, gates, released)
+  prove every part: List<Size> {
+    if is_closed(gates, open, part) {
+      every first in members {
+        every last in members {
+          if part.has(first) { part.has(last) }
+        }
+      }
+    }
+  } by {
+    blockers = ids_among(waiters, part)
+    prove every at in 0..waiters.size { part.has(at) == blockers.has(waiters[at].id) }
+    prove every at in 0..waiters.size {
+      if members.has(at) and part.has(at) {
+        is_only_blocked_by(waiters[at].waits, released, blockers)
+      }
+    } by {
+      closed_has_blockers(waiters, meanings, gates, released, part, at)
+    }
+
+    prove blocks_itself(waiters, group, blockers)
+  }
+
+  prove leaves_knot(gates, waiters.size, open, members)
+}
+
+pub proof fn cores_cover_deadlocks<Id: Key>(
+  waiters: [Waiter<Id>],
+  gates: [Gate],
+  cores: [List<Size>],
+  core_ids: [List<Id>],
+) {
+  require is_circuit_of(waiters, gates)
+    and gates.size <= 1 << 48
+    and covers_knots(gates, waiters.size, cores)
+  require core_ids.size == cores.size
+    and every at, core in cores { core_ids[at] == ids_among(waiters, core) }
+  claim every group: List<Id> {
+    if is_deadlock(waiters, group) {
+      any core in core_ids {
+        every id in group { core.has(id) }
+      }
+    }
+  } by {
+    members = gates_of(waiters, group)
+    prove every meanings: List<Condition<Id>> {
+      if encodes(waiters, meanings, gates) { is_knot(gates, waiters.size, members) }
+    } by {
+      deadlock_is_knot(waiters, meanings, gates, group)
+    }
+
+    prove any core in cores {
+      every member in members { core.has(member) }
+    }
+
+    prove every at, core in cores {
+      if every member in members { core.has(member) } {
+        every id in group { core_ids[at].has(id) }
+      }
     }
   }
 }

@@ -97,6 +97,7 @@ pub proof fn circuit_is_well_formed<Id: Key>(
 
 // The ids of the waiters among these gates.
 pub spec fn ids_among<Id: Key>(waiters: [Waiter<Id>], gates: [Size]) -> [Id] {
+  claim result.size <= gates.size
   claim every gate in gates { gate >= waiters.size or result.has(waiters[gate].id) }
   claim every id in result {
     any gate in gates { is_waiter(waiters, gate, id) }

@@ -37,7 +37,7 @@ pub spec fn is_isolated(
 }
 
 // Counting an input as met does no more than opening it would.
-proof fn cut_supply(inputs: [Size], keep: fn(Size) -> Bool, cut_open: [Size], open: [Size]) {
+pub proof fn cut_supply(inputs: [Size], keep: fn(Size) -> Bool, cut_open: [Size], open: [Size]) {
   require every input in inputs { open.has(input) or (keep(input) and not cut_open.has(input)) }
 
   spec kept = inputs.filter(keep)

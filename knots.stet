@@ -2,11 +2,11 @@
 
 import ./circuit { Gate }
 import ./gates {
-  frees_all, gates_where, is_closed, is_earned, is_knot, is_looser, is_nested, is_settled,
-  is_supplied, labels_connect, labels_descend, leaves_knot, looser_opens_more, reaches,
+  earned_are_freed, frees_all, gates_where, is_closed, is_earned, is_knot, is_looser, is_nested,
+  is_settled, is_supplied, labels_connect, labels_descend, leaves_knot, looser_opens_more, reaches,
   supply_grows,
 }
-import ./isolation { freeing_carries_over, is_isolated, is_kept }
+import ./isolation { cut_supply, freeing_carries_over, is_isolated, is_kept }
 
 // One round: these gates opened, the rest were labeled, and their components were isolated.
 pub spec data Round {
@@ -28,6 +28,8 @@ pub spec fn is_round(round: Round) -> Bool {
     and is_looser(isolated, gates)
 }
 
+spec fn label_of(round: Round, gate: Size) -> Size { round.labels.get(gate) else 0 }
+
 // What's learned from the loose circuit is true of the original.
 pub spec fn stands_in_for(loose: [Gate], original: [Gate], waiter_count: Size) -> Bool {
   is_looser(loose, original)
@@ -36,7 +38,7 @@ pub spec fn stands_in_for(loose: [Gate], original: [Gate], waiter_count: Size) -
       if frees_all(loose, waiter_count, given) { frees_all(original, waiter_count, given) }
     })
     and every group: List<Size> {
-      if is_knot(loose, waiter_count, group) { is_knot(original, waiter_count, group) }
+      is_knot(loose, waiter_count, group) == is_knot(original, waiter_count, group)
     }
 }
 
@@ -49,12 +51,153 @@ proof fn isolating_makes_no_knot(round: Round, open: [Size], group: [Size]) {
   }
 }
 
+// A gate that's shut whatever else is open has a label, which is no lower than any that it reaches.
+proof fn reached_label(round: Round, open: [Size], first: Size, last: Size) {
+  require is_round(round) and is_settled(round.gates, open) and first < round.gates.size
+  require reaches(round.gates, open, first, last)
+  claim last < round.gates.size and label_of(round, last) <= label_of(round, first)
+  claim open.has(last) or label_of(round, last) > 0
+
+  earned_are_freed(round.gates, round.open, 0)
+  prove every gate in round.open { open.has(gate) }
+  lower = gates_where(round.gates.size, gate => label_of(round, gate) <= label_of(round, first))
+  prove is_closed(round.gates, open, lower)
+}
+
+// The members have one label, and it isn't an open gate's.
+pub spec fn is_in_one_component(labels: [Size], group: [Size]) -> Bool {
+  every first in group {
+    every last in group {
+      first < labels.size and last < labels.size and 0 < labels[first] == labels[last]
+    }
+  }
+}
+
+// The gate is shut, and so far as its inputs are too, they're kept and aren't among the rest.
+spec fn is_uncut(round: Round, open: [Size], rest: [Size], number: Int) -> Bool {
+  0 <= number < round.gates.size
+    and not open.has(number)
+    and every input in round.gates[number].inputs {
+      open.has(input)
+        or (input < round.gates.size
+          and is_kept(round.waiter_count, round.labels, number, input)
+          and not rest.has(input))
+    }
+}
+
+proof fn uncut_stay_shut(round: Round, open: [Size], rest: [Size]) {
+  require is_isolated(round.isolated, round.gates, round.waiter_count, round.labels)
+    and round.gates.size <= 1 << 48
+    and is_settled(round.gates, open)
+  require every number in 0..round.gates.size {
+    rest.has(number) or is_uncut(round, open, rest, number)
+  }
+
+  claim is_settled(round.isolated, rest)
+
+  Round { waiter_count, gates, labels, isolated, .. } = round
+  prove every number in 0..gates.size {
+    if not rest.has(number) { not is_supplied(isolated[number], rest) }
+  } by {
+    cut_supply(
+      gates[number].inputs,
+      input => is_kept(waiter_count, labels, number, input),
+      rest,
+      open,
+    )
+  }
+}
+
+proof fn uncut_reaches(round: Round, open: [Size], rest: [Size], first: Size, last: Size) {
+  require is_isolated(round.isolated, round.gates, round.waiter_count, round.labels)
+    and round.gates.size <= 1 << 48
+  require every number in 0..round.gates.size {
+    rest.has(number) or is_uncut(round, open, rest, number)
+  }
+
+  require first < round.gates.size
+    and not rest.has(first)
+    and reaches(round.gates, open, first, last)
+  claim reaches(round.isolated, rest, first, last)
+
+  prove every part: List<Size> {
+    if is_closed(round.isolated, rest, part) and part.has(first) { part.has(last) }
+  } by {
+    within = gates_where(round.gates.size, gate => part.has(gate) and not rest.has(gate))
+    prove every number in 0..round.gates.size {
+      if within.has(number) {
+        every input in round.gates[number].inputs {
+          open.has(input) or round.isolated[number].inputs.has(input)
+        }
+      }
+    }
+
+    prove is_closed(round.gates, open, within)
+  }
+}
+
+// Isolating never cuts a wait that holds a deadlock together.
+proof fn isolating_cuts_no_knot(round: Round, open: [Size], group: [Size]) {
+  require is_round(round) and leaves_knot(round.gates, round.waiter_count, open, group)
+  require group.size > 0 and every member in group { member < round.waiter_count }
+  claim is_in_one_component(round.labels, group)
+    and is_knot(round.isolated, round.waiter_count, group)
+
+  Round { waiter_count, gates, isolated, .. } = round
+  prove every first in group {
+    every last in group { 0 < label_of(round, last) <= label_of(round, first) }
+  } by {
+    reached_label(round, open, first, last)
+  }
+
+  // A shut gate that the members don't reach has no part in their deadlock.
+  root = group[0]
+  rest = gates_where(gates.size, gate => open.has(gate) or not reaches(gates, open, root, gate))
+  prove every number in 0..gates.size {
+    if not rest.has(number) { is_uncut(round, open, rest, number) }
+  } by {
+    reached_label(round, open, root, number)
+    prove every input in gates[number].inputs {
+      open.has(input) or reaches(gates, open, root, input)
+    }
+  }
+
+  uncut_stay_shut(round, open, rest)
+  prove every first in group {
+    every last in group { reaches(isolated, rest, first, last) }
+  } by {
+    uncut_reaches(round, open, rest, first, last)
+  }
+
+  prove leaves_knot(isolated, waiter_count, rest, group)
+}
+
+pub proof fn knot_is_kept(round: Round, group: [Size]) {
+  require is_round(round) and is_knot(round.gates, round.waiter_count, group)
+
+  spec is_whole =
+    is_in_one_component(round.labels, group) and is_knot(round.isolated, round.waiter_count, group)
+  claim is_whole
+
+  prove every open: List<Size> {
+    if leaves_knot(round.gates, round.waiter_count, open, group) { is_whole }
+  } by {
+    isolating_cuts_no_knot(round, open, group)
+  }
+}
+
 pub proof fn isolated_stands_in(round: Round, original: [Gate]) {
   require is_round(round) and stands_in_for(round.gates, original, round.waiter_count)
   claim stands_in_for(round.isolated, original, round.waiter_count)
 
   Round { waiter_count, gates, open, labels, isolated } = round
   freeing_carries_over(gates, isolated, waiter_count, open, labels)
+  prove every group: List<Size> {
+    if is_knot(gates, waiter_count, group) { is_knot(isolated, waiter_count, group) }
+  } by {
+    knot_is_kept(round, group)
+  }
+
   prove every group: List<Size> {
     if is_knot(isolated, waiter_count, group) { is_knot(gates, waiter_count, group) }
   } by {
@@ -78,8 +221,6 @@ pub proof fn nothing_more_opened(round: Round, open: [Size]) {
   looser_opens_more(round.isolated, round.gates, open, round.open)
   pigeonhole(round.open, gate => gate, open)
 }
-
-spec fn label_of(round: Round, gate: Size) -> Size { round.labels.get(gate) else 0 }
 
 spec fn labels_a_waiter(round: Round, label: Size) -> Bool {
   any waiter in 0..round.waiter_count { label_of(round, waiter) == label }
@@ -185,4 +326,36 @@ pub proof fn component_is_knot(round: Round, group: [Size]) {
   }
 
   prove leaves_knot(round.gates, round.waiter_count, outside, group)
+}
+
+// Each deadlock is inside one of the cores.
+pub spec fn covers_knots(gates: [Gate], waiter_count: Size, cores: [List<Size>]) -> Bool {
+  every group: List<Size> {
+    if is_knot(gates, waiter_count, group) {
+      any core in cores {
+        every member in group { core.has(member) }
+      }
+    }
+  }
+}
+
+pub proof fn components_cover_knots(round: Round, original: [Gate], cores: [List<Size>]) {
+  require is_round(round) and stands_in_for(round.gates, original, round.waiter_count)
+  require every core in cores { is_component(round.labels, round.waiter_count, core) }
+  require every waiter in 0..round.waiter_count {
+    round.labels[waiter] == 0 or any core in cores { core.has(waiter) }
+  }
+
+  claim covers_knots(original, round.waiter_count, cores)
+
+  prove every group: List<Size> {
+    if is_knot(original, round.waiter_count, group) {
+      any core in cores {
+        every member in group { core.has(member) }
+      }
+    }
+  } by {
+    knot_is_kept(round, group)
+    prove any core in cores { core.has(group[0]) }
+  }
 }

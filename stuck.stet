@@ -5,7 +5,7 @@ pub module
 import ./bystanders { trace_bystanders }
 import ./circuit { compile }
 import ./cores { find_cores }
-import ./deadlocks { freed_are_not_stuck, knot_is_deadlock }
+import ./deadlocks { cores_cover_deadlocks, freed_are_not_stuck, knot_is_deadlock }
 import ./encoding {
   core_is_stuck, earned_gates_release, ids_among, is_circuit_of, none_can_be_spared,
   shut_gate_is_stuck,
@@ -112,6 +112,17 @@ pub fn analyze<Id: Key + Copy + Owned>(waiters: [Waiter<Id>], exact_up_to: Size 
     }
   }
 
+  // No deadlock is missed, or split between cores. So no bystander is in one.
+  claim if succeeds {
+    every group: List<Id> {
+      if is_deadlock(waiters, group) {
+        any core in result.cores {
+          every id in group { core.has(id) }
+        }
+      }
+    }
+  }
+
   // Releasing the cores frees every bystander.
   claim if succeeds {
     every bystander in result.bystanders {
@@ -157,6 +168,7 @@ pub fn analyze<Id: Key + Copy + Owned>(waiters: [Waiter<Id>], exact_up_to: Size 
     knot_is_deadlock(waiters, circuit.gates, cores.members[at])
   }
 
+  proof cores_cover_deadlocks(waiters, circuit.gates, cores.members, core_ids)
   proof freed_are_not_stuck(waiters, circuit.gates, joined(cores.members))
   prove every trace in traces { not joined(core_ids).has(waiters[trace.waiter].id) }
 

@@ -7,7 +7,7 @@
 import ./circuit { Circuit, Gate }
 import ./components { component_labels }
 import ./gates {
-  earned_are_freed, frees_all, is_earned, is_knot, is_looser, is_looser_gate, is_nested,
+  earned_are_freed, frees, frees_all, is_earned, is_knot, is_looser, is_looser_gate, is_nested,
   looser_opens_more, stays_shut,
 }
 import ./isolation { is_cut, is_isolated, is_kept }
@@ -41,6 +41,10 @@ pub fn find_cores(start: Progress) -> Cores {
     every member in core {
       member < waiter_count and stays_shut(result.isolated.gates, [], [], member)
     }
+  }
+
+  claim every waiter in 0..waiter_count {
+    joined(result.members).has(waiter) or frees(result.isolated.gates, [], [waiter])
   }
 
   // Each core is a deadlock, each deadlock is in a core, and releasing them all frees everyone.

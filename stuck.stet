@@ -10,9 +10,9 @@ import ./encoding {
   core_is_stuck, earned_gates_release, ids_among, is_circuit_of, none_can_be_spared,
   shut_gate_is_stuck,
 }
-import ./gates { earned_are_freed, frees_all, is_earned, is_settled, stricter_stays_shut }
+import ./gates { frees_all, is_earned, is_settled }
 import ./progress { Progress }
-import ./tally { ids_of_waiters, joined_ids, three_lists_have_everyone }
+import ./tally { costs_add_up, ids_of_waiters, joined_ids, three_lists_have_everyone }
 import ./victims { choose_victims, total_cost }
 
 // What a waiter needs before it can proceed. Conditions nest to any depth.
@@ -143,6 +143,13 @@ pub fn analyze<Id: Key + Copy + Owned>(waiters: [Waiter<Id>], exact_up_to: Size 
     }
   }
 
+  // Only a core's members are ever canceled, and the cost is what those lose.
+  claim if succeeds {
+    every id in result.cancel { joined(result.cores).has(id) }
+  }
+
+  claim if succeeds { result.cancel_cost == cost_of(waiters, result.cancel) }
+
   circuit = compile(waiters)
   var progress = Progress(circuit)
   free = free_ids(waiters, progress)
@@ -175,10 +182,9 @@ pub fn analyze<Id: Key + Copy + Owned>(waiters: [Waiter<Id>], exact_up_to: Size 
   costs = waiters.map(waiter => waiter.cost)
   victims = choose_victims(cores, costs, exact_up_to)
   cancel = ids_of(waiters, victims)
-  prove every victim in victims { not progress.order.has(victim) } by {
-    stricter_stays_shut(cores.isolated.gates, circuit.gates, victims, victim)
-    earned_are_freed(circuit.gates, progress.order, 0)
-  }
+  prove every victim in victims { joined(cores.members).has(victim) }
+  prove every victim in victims { not progress.order.has(victim) }
+  proof costs_add_up(waiters, costs, victims)
 
   prove every core in cores.members {
     every id in ids_among(waiters, core) { is_stuck(waiters, [], id) }
@@ -357,6 +363,10 @@ pub spec fn is_everyone_once<Id: Key>(waiters: [Waiter<Id>], ids: [Id]) -> Bool 
   (every waiter in waiters { ids.count_of(waiter.id) == 1 }) and every id in ids {
     any waiter in waiters { waiter.id == id }
   }
+}
+
+pub spec fn cost_of<Id: Key>(waiters: [Waiter<Id>], ids: [Id]) -> Int {
+  waiters.sum(waiter => if ids.has(waiter.id) { waiter.cost } else { 0 })
 }
 
 pub spec fn has_unique_ids<Id: Key>(waiters: [Waiter<Id>]) -> Bool {

@@ -1,7 +1,7 @@
-// Lemmas for counting how often a waiter is reported. Nothing here is compiled.
+// Lemmas for counting up the waiters in a report. Nothing here is compiled.
 
 import ./encoding { ids_among }
-import ./stuck { Waiter, has_unique_ids, is_everyone_once, joined }
+import ./stuck { Cost, Waiter, cost_of, has_unique_ids, is_everyone_once, joined }
 
 pub proof fn joined_counts(groups: [List<Size>]) {
   claim every gate: Size {
@@ -72,4 +72,32 @@ pub proof fn three_lists_have_everyone<Id: Key>(
     id_count(waiters, second, at)
     id_count(waiters, third, at)
   }
+}
+
+proof fn cost_of_one_more<Id: Key>(waiters: [Waiter<Id>], ids: [Id], at: Size) {
+  require has_unique_ids(waiters) and at < waiters.size and not ids.has(waiters[at].id)
+
+  spec more = ids + [waiters[at].id]
+  claim cost_of(waiters, more) == cost_of(waiters, ids) + waiters[at].cost
+
+  prove every size in 0..=waiters.size {
+    cost_of(waiters[..size], more)
+      == cost_of(waiters[..size], ids) + if at < size { waiters[at].cost } else { 0 }
+  }
+}
+
+pub proof fn costs_add_up<Id: Key>(waiters: [Waiter<Id>], costs: [Cost], victims: [Size]) {
+  require has_unique_ids(waiters)
+    and costs.size == waiters.size
+    and every at, waiter in waiters { costs[at] == waiter.cost }
+  require every victim in victims { victim < waiters.size and victims.count_of(victim) == 1 }
+  claim victims.sum(victim => costs.get(victim) else 0)
+    == cost_of(waiters, ids_among(waiters, victims))
+  decreases victims.size
+
+  last = victims.last() else return
+  earlier = victims[..victims.size - 1]
+  prove victims == earlier + [last] and not earlier.has(last)
+  costs_add_up(waiters, costs, earlier)
+  cost_of_one_more(waiters, ids_among(waiters, earlier), last)
 }

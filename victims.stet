@@ -83,5 +83,7 @@ fn estimate(
 }
 
 pub fn total_cost(victims: [Size], costs: [Cost]) -> i128 {
+  claim result == victims.sum(victim => costs.get(victim) else 0)
+
   victims.sum(victim => i128(costs[victim]))
 }

@@ -10,6 +10,8 @@ import ./progress { Progress }
 
 // Labels each shut gate with its component, counting from 1. An open gate's label is 0.
 pub fn component_labels(progress: Progress) -> List<Size> {
+  claim never panics
+  claim terminates
   claim labels_descend(progress.circuit.gates, progress.order, result)
   claim labels_connect(progress.circuit.gates, progress.order, result)
 
@@ -21,6 +23,7 @@ pub fn component_labels(progress: Progress) -> List<Size> {
     if search.marks[root] is :unseen { search.label_from(root) }
   }
 
+  prove every mark in search.marks { mark is :labeled(_) }
   search.marks.map(mark => if mark is :labeled(label) {
     label
   } else {
@@ -44,6 +47,7 @@ type Search {
   waits: List<Size> = [],
 }
   claim @marks.size == @progress.circuit.gates.size and every wait in @waits { wait < @marks.size }
+  claim @last_label + @groups.size + unseen_count(@marks) <= @marks.size
   claim marks_match(@marks, @stack) and groups_fit(@groups, @stack.size, @waits.size)
   claim labeled_descend(@progress.circuit.gates, @progress.order, @marks, @last_label)
   claim no_wait_is_lost(@progress.circuit.gates, @marks, @stack, @groups, @waits)
@@ -75,6 +79,7 @@ fn Search.label_from(edit self, root: Size) {
 
   @enter(root)
   while @groups.last() is some(group) {
+    decreases (unseen_count(@marks), @waits.size + @groups.size)
     invariant identical(@progress, old @progress) and @marks[root] is not :unseen
     invariant every gate, mark in old @marks { mark is :unseen or @marks[gate] is not :unseen }
 
@@ -132,6 +137,8 @@ fn Search.label_last_group(edit self) {
 }
 
 fn label_all(edit marks: List<Mark>, gates: [Size], label: Size) {
+  proved require every gate in gates { gate < marks.size }
+  claim unseen_count(marks) <= unseen_count(old marks)
   claim marks.size == old marks.size and every gate, mark in old marks {
     marks[gate] == if gates.has(gate) { Mark.labeled(label) } else { mark }
   }
@@ -238,3 +245,5 @@ spec fn waits_connect(
     }
   }
 }
+
+spec fn unseen_count(marks: [Mark]) -> Int { marks.count(mark => mark is :unseen) }

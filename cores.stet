@@ -13,7 +13,7 @@ import ./gates {
 import ./isolation { is_cut, is_isolated, is_kept }
 import ./knots {
   Round, component_is_knot, components_cover_knots, covers_knots, is_component, is_round,
-  isolated_stands_in, nothing_more_opened, stands_in_for,
+  isolated_stands_in, more_opened, nothing_more_opened, stands_in_for,
 }
 import ./progress { Progress }
 import ./stuck { joined }
@@ -31,6 +31,7 @@ pub fn find_cores(start: Progress) -> Cores {
   spec original = start.circuit.gates
   proved require is_nested(original, waiter_count)
   proved require every at in 0..start.order.size { is_earned(original, start.order, at) }
+  claim terminates
   claim result.isolated.waiter_count == waiter_count
     and stands_in_for(result.isolated.gates, original, waiter_count)
   claim every waiter in 0..waiter_count {
@@ -56,6 +57,7 @@ pub fn find_cores(start: Progress) -> Cores {
   var isolated = isolate(start.circuit, labels)
   spec var round = round_of(start, labels, isolated)
   loop {
+    decreases original.size - open_before
     invariant is_round(round) and stands_in_for(round.gates, original, waiter_count)
     invariant round.waiter_count == waiter_count
       and isolated.waiter_count == waiter_count
@@ -83,6 +85,7 @@ pub fn find_cores(start: Progress) -> Cores {
       return Cores { members, isolated }
     }
 
+    proof more_opened(round, progress.order)
     (labels, open_before) = (component_labels(progress), progress.order.size)
     next = isolate(isolated, labels)
     spec round = round_of(progress, labels, next)

@@ -19,7 +19,7 @@ pub spec data Round {
 
 pub spec fn is_round(round: Round) -> Bool {
   Round { waiter_count, gates, open, labels, isolated } = round
-  gates.size <= 1 << 48
+  max(gates.size, open.size) <= 1 << 48
     and is_nested(gates, waiter_count)
     and (every at in 0..open.size { is_earned(gates, open, at) })
     and labels_descend(gates, open, labels)
@@ -211,7 +211,19 @@ pub proof fn isolated_stands_in(round: Round, original: [Gate]) {
   }
 }
 
-// The isolated circuit opens all that the last one did, so if it opens as many, they're the same.
+// The isolated circuit opens all that the last one did, so the rounds come to an end.
+pub proof fn more_opened(round: Round, open: [Size]) {
+  require is_round(round) and is_settled(round.isolated, open)
+  require round.open.all_distinct(gate => gate) and open.all_distinct(gate => gate)
+  require every gate in open { gate < round.gates.size }
+  claim round.open.size <= open.size <= round.gates.size
+
+  pigeonhole_in_range(open, gate => gate, 0, round.gates.size)
+  looser_opens_more(round.isolated, round.gates, open, round.open)
+  pigeonhole(round.open, gate => gate, open)
+}
+
+// So if it opens only as many, they're the same ones.
 pub proof fn nothing_more_opened(round: Round, open: [Size]) {
   require is_round(round) and is_settled(round.isolated, open)
   require round.open.all_distinct(gate => gate) and open.size == round.open.size

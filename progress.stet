@@ -62,12 +62,15 @@ pub fn Progress.force(edit self, gates: [Size]) -> ignorable Size {
   // The order doubles as the queue of gates whose watchers have yet to count them.
   forced_end = @order.size
   while counted < @order.size {
+    decreases @circuit.gates.size - counted
+
     // An open gate only supplies its watchers once the queue has reached it.
     invariant counted <= @order.size and has_counted(@missing, @circuit.gates, @order[..counted])
     invariant every number in 0..@circuit.gates.size {
       @is_open[number] or @missing[number] > 0 or (old @missing)[number] <= 0
     }
 
+    proof pigeonhole_in_range(@order, gate => gate, 0, @circuit.gates.size)
     count_toward_watchers(@circuit, edit @is_open, edit @missing, edit @order, counted)
     counted += 1
   }

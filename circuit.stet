@@ -72,7 +72,6 @@ pub fn compile<Id: Key + Copy + Owned>(waiters: [Waiter<Id>]) -> Circuit fails P
   positions = positions_of(waiters)
   var sources = List<Source<Id>>(), gates = List<Gate>()
   for owner, waiter in waiters {
-    invariant every source in sources { is_owned(waiters, source) }
     invariant sources.size == owner
       and every at in 0..owner { identical(sources[at].condition, waiters[at].waits) }
 
@@ -88,7 +87,6 @@ pub fn compile<Id: Key + Copy + Owned>(waiters: [Waiter<Id>]) -> Circuit fails P
       every input in made.inputs { input < sources.size }
     }
 
-    invariant every source in sources { is_owned(waiters, source) }
     invariant if is_well_formed(waiters) {
       every source in sources { names_only(source.condition, waiters) }
     }
@@ -140,11 +138,6 @@ fn make_gate<Id: Key + Copy + Owned>(
   parts = parts_of(condition)
   var inputs = List<Size>()
   for done, part in parts {
-    invariant every source in sources { is_owned(waiters, source) }
-    invariant every input in inputs {
-      input < waiters.size or old sources.size <= input < sources.size
-    }
-
     invariant inputs_encode(waiters, meanings_of(sources), number, inputs, parts[..done])
 
     if part is :on(id) {

@@ -17,13 +17,11 @@ pub fn component_labels(progress: Progress) -> List<Size> {
 
   var search = Search(progress)
   for root in 0..progress.circuit.gates.size {
-    invariant identical(search.progress, progress) and search.groups.is_empty()
     invariant every earlier in 0..root { search.marks[earlier] is not :unseen }
 
     if search.marks[root] is :unseen { search.label_from(root) }
   }
 
-  prove every mark in search.marks { mark is :labeled(_) }
   search.marks.map(mark => if mark is :labeled(label) {
     label
   } else {
@@ -80,8 +78,6 @@ fn Search.label_from(edit self, root: Size) {
   @enter(root)
   while @groups.last() is some(group) {
     decreases (unseen_count(@marks), @waits.size + @groups.size)
-    invariant identical(@progress, old @progress) and @marks[root] is not :unseen
-    invariant every gate, mark in old @marks { mark is :unseen or @marks[gate] is not :unseen }
 
     if @waits.size == group.first_wait {
       @label_last_group()

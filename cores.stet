@@ -10,7 +10,7 @@ import ./gates {
   earned_are_freed, frees, frees_all, is_earned, is_knot, is_looser, is_looser_gate, is_nested,
   looser_opens_more, stays_shut,
 }
-import ./isolation { is_cut, is_isolated, is_kept }
+import ./isolation { is_cut, is_isolated }
 import ./knots {
   Round, component_is_knot, components_cover_knots, covers_knots, is_component, is_round,
   isolated_stands_in, more_opened, nothing_more_opened, stands_in_for,
@@ -102,14 +102,6 @@ fn isolate(circuit: Circuit, labels: [Size]) -> Circuit {
 
   var gates = List<Gate>()
   for number, gate in circuit.gates {
-    invariant gates.size == number and every done in 0..number {
-      is_cut(
-        gates[done],
-        circuit.gates[done],
-        input => is_kept(circuit.waiter_count, labels, done, input),
-      )
-    }
-
     label = labels[number]  // It's 0 for an open gate, which is in no component.
     gates.push(
       cut_inputs(

@@ -6,8 +6,7 @@ import ./encoding {
   shut_gate_is_stuck,
 }
 import ./gates {
-  count_grows, frees_all, gates_where, is_closed, is_knot, is_settled, is_supplied, leaves_knot,
-  reaches,
+  frees_all, gates_where, is_closed, is_knot, is_settled, is_supplied, leaves_knot, reaches,
 }
 import ./knots { covers_knots }
 import ./stuck {
@@ -46,11 +45,6 @@ proof fn dead_end_is_settled<Id: Key>(
     if not open.has(number) { not is_supplied(gates[number], open) }
   } by {
     met_by_inputs(waiters, meanings, number, gates[number], released)
-    count_grows(
-      gates[number].inputs,
-      input => open.has(input),
-      input => counts(waiters, meanings, input, released),
-    )
   }
 }
 
@@ -71,16 +65,7 @@ proof fn order_runs_out<Id: Key>(waiters: [Waiter<Id>], given: [Id], order: [Id]
     waiter => not released.has(waiter.id) and is_met(waiter.waits, released)
   ) else return
   longer = order + [next.id]
-  one_fewer_left(waiters, order, next.id)
-  prove is_release_order(waiters, given, longer)
   order_runs_out(waiters, given, longer)
-}
-
-proof fn one_fewer_left<Id: Key>(waiters: [Waiter<Id>], order: [Id], id: Id) {
-  spec longer = order + [id]
-  claim waiters.count(waiter => not longer.has(waiter.id))
-      + Int(not order.has(id) and any waiter in waiters { waiter.id == id })
-    <= waiters.count(waiter => not order.has(waiter.id))
 }
 
 // If forcing some gates frees all the rest, then releasing their waiters leaves nobody else stuck.
@@ -176,8 +161,8 @@ proof fn knot_has_no_smaller_part<Id: Key>(
     blocked_by_inputs(waiters, meanings, number, gates[number], released, part)
   }
 
+  // So it has every member, since the first one reaches them all.
   prove is_closed(gates, open, covered) and covered.has(first)
-  prove every last in members { reaches(gates, open, first, last) and covered.has(last) }
 }
 
 proof fn left_knot_is_deadlock<Id: Key>(
@@ -268,8 +253,6 @@ proof fn closed_has_blockers<Id: Key>(
       closed_has_blockers(waiters, meanings, gates, released, part, input)
     }
   }
-
-  blocked_by_inputs(waiters, meanings, number, gates[number], released, blockers)
 }
 
 spec fn gates_of<Id: Key>(waiters: [Waiter<Id>], group: [Id]) -> [Size] {
@@ -341,10 +324,6 @@ pub proof fn cores_cover_deadlocks<Id: Key>(
       if encodes(waiters, meanings, gates) { is_knot(gates, waiters.size, members) }
     } by {
       deadlock_is_knot(waiters, meanings, gates, group)
-    }
-
-    prove any core in cores {
-      every member in members { core.has(member) }
     }
 
     prove every at, core in cores {

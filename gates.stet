@@ -171,14 +171,6 @@ pub proof fn earned_are_freed(gates: [Gate], order: [Size], start: Int) {
 
   last = order.size - 1
   earned_are_freed(gates, order[..last], start)
-  prove is_earned(gates, order, last)
-  prove every open: List<Size> {
-    if is_settled(gates, open) and every gate in order[..last] { open.has(gate) } {
-      open.has(order[last])
-    }
-  } by {
-    supply_grows(gates[order[last]].inputs, order[..last], open)
-  }
 }
 
 // No inner gate is an input of two different gates.

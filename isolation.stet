@@ -78,6 +78,7 @@ proof fn freed_up_to(
     )
   }
 
+  // The given gates free every waiter there, so this level's waiters were open already.
   prove is_settled(isolated, wider)
 }
 

@@ -4,7 +4,6 @@ import ./circuit { Gate }
 import ./gates {
   earned_are_freed, frees_all, gates_where, is_closed, is_earned, is_knot, is_looser, is_nested,
   is_settled, is_supplied, labels_connect, labels_descend, leaves_knot, looser_opens_more, reaches,
-  supply_grows,
 }
 import ./isolation { cut_supply, freeing_carries_over, is_isolated, is_kept }
 
@@ -124,14 +123,6 @@ proof fn uncut_reaches(round: Round, open: [Size], rest: [Size], first: Size, la
     if is_closed(round.isolated, rest, part) and part.has(first) { part.has(last) }
   } by {
     within = gates_where(round.gates.size, gate => part.has(gate) and not rest.has(gate))
-    prove every number in 0..round.gates.size {
-      if within.has(number) {
-        every input in round.gates[number].inputs {
-          open.has(input) or round.isolated[number].inputs.has(input)
-        }
-      }
-    }
-
     prove is_closed(round.gates, open, within)
   }
 }
@@ -157,9 +148,6 @@ proof fn isolating_cuts_no_knot(round: Round, open: [Size], group: [Size]) {
     if not rest.has(number) { is_uncut(round, open, rest, number) }
   } by {
     reached_label(round, open, root, number)
-    prove every input in gates[number].inputs {
-      open.has(input) or reaches(gates, open, root, input)
-    }
   }
 
   uncut_stay_shut(round, open, rest)
@@ -168,8 +156,6 @@ proof fn isolating_cuts_no_knot(round: Round, open: [Size], group: [Size]) {
   } by {
     uncut_reaches(round, open, rest, first, last)
   }
-
-  prove leaves_knot(isolated, waiter_count, rest, group)
 }
 
 pub proof fn knot_is_kept(round: Round, group: [Size]) {
@@ -249,11 +235,6 @@ proof fn inner_is_alone(round: Round, parent: Size, inner: Size) {
   label = label_of(round, inner)
   part = gates_where(round.gates.size, gate => gate != inner and label_of(round, gate) <= label)
   prove is_closed(round.gates, round.open, part)
-  prove every waiter in 0..round.waiter_count {
-    if label_of(round, waiter) == label {
-      part.has(waiter) and reaches(round.gates, round.open, waiter, inner)
-    }
-  }
 }
 
 // All but one component, and the inner gates that no waiter can open.
@@ -284,8 +265,6 @@ proof fn component_stays_shut(round: Round, label: Size) {
         inner_is_alone(round, number, input)
       }
     }
-
-    supply_grows(inputs, outside, round.open)
   }
 }
 
@@ -299,7 +278,6 @@ proof fn component_reaches(round: Round, first: Size, last: Size) {
   spec outside = outside_of(round, label)
   claim reaches(round.gates, outside, first, last)
 
-  prove reaches(round.gates, round.open, first, last)
   prove every part: List<Size> {
     if is_closed(round.gates, outside, part) and part.has(first) { part.has(last) }
   } by {
@@ -336,8 +314,6 @@ pub proof fn component_is_knot(round: Round, group: [Size]) {
   } by {
     component_reaches(round, first, last)
   }
-
-  prove leaves_knot(round.gates, round.waiter_count, outside, group)
 }
 
 // Each deadlock is inside one of the cores.

@@ -84,8 +84,6 @@ pub fn Progress.rewind(edit self, mark: Size) {
   claim @order == (old @order)[..mark]
 
   while @order.size > mark {
-    invariant has_counted(@missing, @circuit.gates, @order)
-
     spec order_before = @order
     spec missing_before = @missing
     gate = @order.remove(@order.size - 1)

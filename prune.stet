@@ -33,6 +33,7 @@ pub fn prune(edit progress: Progress, candidates: [Size]) -> List<Size> {
   prove if is_settled(gates, progress.order) {
     every kept in earlier + later { stays_shut(gates, progress.order, earlier + later, kept) }
   } by {
+    // Each half was pruned with at least the other's survivors canceled.
     prove every kept in earlier { stays_shut(gates, progress.order, earlier + later, kept) } by {
       stays_shut_with_fewer(
         gates,

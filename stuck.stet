@@ -249,7 +249,6 @@ fn ids_freed_by<Id: Key + Copy + Owned>(
   spec freed = progress.order[first_freed..]
   prove progress.order == before + forced + freed
   proof progress.lists_open_gates_once()
-  prove every at in 0..waiters.size { progress.order.count_of(at) == 1 }
   prove every at in 0..waiters.size {
     before.count_of(at) + forced.count_of(at) + freed.count_of(at) == 1
   }

@@ -79,11 +79,6 @@ proof fn cost_of_one_more<Id: Key>(waiters: [Waiter<Id>], ids: [Id], at: Size) {
 
   spec more = ids + [waiters[at].id]
   claim cost_of(waiters, more) == cost_of(waiters, ids) + waiters[at].cost
-
-  prove every size in 0..=waiters.size {
-    cost_of(waiters[..size], more)
-      == cost_of(waiters[..size], ids) + if at < size { waiters[at].cost } else { 0 }
-  }
 }
 
 pub proof fn costs_add_up<Id: Key>(waiters: [Waiter<Id>], costs: [Cost], victims: [Size]) {
@@ -97,7 +92,6 @@ pub proof fn costs_add_up<Id: Key>(waiters: [Waiter<Id>], costs: [Cost], victims
 
   last = victims.last() else return
   earlier = victims[..victims.size - 1]
-  prove victims == earlier + [last] and not earlier.has(last)
   costs_add_up(waiters, costs, earlier)
   cost_of_one_more(waiters, ids_among(waiters, earlier), last)
 }

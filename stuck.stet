@@ -162,16 +162,24 @@ pub fn analyze<Id: Key + Copy + Owned>(waiters: [Waiter<Id>], exact_up_to: Size 
   })
 
   core_ids = cores.members.map(core => ids_of(waiters, core))
+  costs = waiters.map(waiter => waiter.cost)
+  victims = choose_victims(cores, costs, exact_up_to)
+  cancel = ids_of(waiters, victims)
+
+  // These steps carry what's known about gates over to ids. First, each waiter is reported once.
   spec behind = traces.map(trace => trace.waiter)
   proof joined_ids(waiters, cores.members, core_ids)
   proof ids_of_waiters(waiters, behind, bystanders.map(bystander => bystander.id))
   proof progress.lists_open_gates_once()
   proof three_lists_have_everyone(waiters, progress.order, joined(cores.members), behind)
 
+  // The cores are the largest deadlocks, and the bystanders are behind them.
   prove every at, core in core_ids {
-    is_deadlock(waiters, core)
-      and every id in core { is_stuck(waiters, everyone_but(waiters, core), id) }
+    is_deadlock(waiters, core) and every id in core {
+      is_stuck(waiters, [], id) and is_stuck(waiters, everyone_but(waiters, core), id)
+    }
   } by {
+    core_is_stuck(waiters, circuit.gates, cores.isolated.gates, cores.members[at])
     knot_is_deadlock(waiters, circuit.gates, cores.members[at])
   }
 
@@ -179,19 +187,10 @@ pub fn analyze<Id: Key + Copy + Owned>(waiters: [Waiter<Id>], exact_up_to: Size 
   proof freed_are_not_stuck(waiters, circuit.gates, joined(cores.members))
   prove every trace in traces { not joined(core_ids).has(waiters[trace.waiter].id) }
 
-  costs = waiters.map(waiter => waiter.cost)
-  victims = choose_victims(cores, costs, exact_up_to)
-  cancel = ids_of(waiters, victims)
+  // The victims are in the cores, and each is needed.
   prove every victim in victims { joined(cores.members).has(victim) }
   prove every victim in victims { not progress.order.has(victim) }
   proof costs_add_up(waiters, costs, victims)
-
-  prove every core in cores.members {
-    every id in ids_among(waiters, core) { is_stuck(waiters, [], id) }
-  } by {
-    core_is_stuck(waiters, circuit.gates, cores.isolated.gates, core)
-  }
-
   proof none_can_be_spared(waiters, circuit.gates, cores.isolated.gates, victims)
 
   Report {

@@ -9,9 +9,9 @@
 1. Everyone who is called free comes in an order in which each one's condition is met by those before it.
 2. Nobody is called stuck if some such order includes them.
 3. Every waiter is reported exactly once: as free, in a core or as a bystander.
-4. A core would stay stuck even if everyone else were released, and releasing the cores frees every bystander.
+4. A core's members all wait on each other, and would stay stuck even if everyone else were released. Every such group lies within one core, and releasing the cores frees every bystander.
 5. Canceling the proposed set frees everyone else.
-6. Nobody is canceled needlessly: spare any one of the set, and that one stays stuck.
+6. Nobody is canceled needlessly: spare any one of the set, and that one stays stuck. A bystander is never canceled.
 
 ## Other rules
 - A condition that asks for nothing, such as `all_of([])` or a count of 0 or less, is met. One that asks for more than it lists, such as `any_of([])`, is never met. Neither is refused.

@@ -55,18 +55,37 @@ In a core of up to 16 waiters, it cancels the cheapest set that there is. `analy
 ## Speed
 A million waiters in a chain, a ring, a star or many pairs took about a second, and under 1 GB. Two shapes take quadratic time:
 - One large random tangle in which many have to be canceled: 0.3 s for 10,000 waiters, and about a minute for 100,000.
-- Cores that only come apart one at a time: 0.05 s for 1,000 of them, and 6 s for 10,000.
+- Cores that only come apart one at a time: 0.05 s for 1,000 of them, and 7 s for 10,000.
 
 The exact search took 4 ms for a hard core of 16. test/scale.stet builds all these shapes.
 
 ## What's proved
-These are claims on `analyze`, in stuck.stet. They're proved for Text and Int ids, and for calls that return.
+These are claims on `analyze`, in stuck.stet, which also defines their terms.
+
+**Refusals**
+- A snapshot is refused exactly when it repeats an id or names someone who isn't in it. The ids in the refusal show a real fault of that kind.
+
+**Who is stuck**
+- Every waiter is reported exactly once: as free, in a core or as a bystander. Nobody else is.
 - Everyone in `free` has their condition met by those before them.
-- No such order includes anyone who is left out of `free`, in a core or a bystander.
-- Everyone in `after_cancel` has their condition met by the free, the canceled and those before them.
+- No such order includes anyone in a core, or a bystander.
+
+**Causes and bystanders**
+- Each core is a deadlock: its members all wait on each other, directly or not, and would all stay stuck even if everyone outside it were released.
+- Every such deadlock lies within one core. So none is missed or split, and no bystander is in one.
+- Releasing the cores frees every bystander.
+
+**Whom to cancel**
+- Canceling the set frees everyone else. Every waiter is in just one of `free`, `cancel` and `after_cancel`, and everyone in `after_cancel` has their condition met by the free, the canceled and those before them.
 - No member of `cancel` is unnecessary: cancel just the others, and no order includes that one.
-- A snapshot is never refused if its ids are unique and it names nobody else.
+- Only a core's members are canceled, and `cancel_cost` is the sum of the canceled waiters' costs.
 
-**Checked on every call:** that canceling the set leaves nobody stuck. If it did, `analyze` would panic, and not return a wrong report.
+**Where the proofs stop.** They're for Text and Int ids. Other types run the same code, and a record is tested. They cover calls that return or refuse, so they don't rule out a panic or a call that never ends, though the search for cores is proved to end. None of them relies on `analyze` checking its own answer. They say nothing of time or memory.
 
-**Only tested,** mostly against a brute-force model on small random snapshots: that each waiter is reported exactly once, how the stuck are divided into cores and bystanders, `blocked_by` and `nearest_core`, that the cost is added up right and is the lowest for a small core, that bad ids are refused, and that a call ends without a panic.
+**Only tested,** mostly against a slow model on small random snapshots:
+- That `cancel` is the cheapest set for a core within `exact_up_to`, and how close the heuristics come for a larger one. The model checks this for random snapshots of up to 8 waiters, and for a few hard cores of each size from 9 to 16.
+- A bystander's `blocked_by` and `nearest_core`.
+- That the lists are in the order that NOTES.md gives.
+- That a call ends without a panic. test/scale.stet tries that on 100,000 waiters.
+
+**Checked at run time:** the indexes and sums that aren't proved safe, and that each bystander has a nearest core. If one of those failed, `analyze` would panic.

@@ -154,6 +154,24 @@ test "a hub is canceled in place of its spokes, unless it costs more than all of
   expect analyze(star(31)).cancel_cost == 30
 }
 
+// Three stages of 100 jobs. Each job needs all of the stage before it, and the first stage needs
+// the plan, which by mistake waits for the last.
+fn pipeline() -> List<Waiter<Text>> {
+  var jobs = List<Waiter<Text>>(), waits = Condition<Text>.on("plan")
+  for stage in ["build", "test", "pack"] {
+    ids = List.filled_by(100, n => "{stage}{n}")
+    jobs.append(ids.map(id => waiter(id, waits)))
+    waits = :all_of(ids.map(id => Condition<Text>.on(id)))
+  }
+
+  jobs + [waiter("plan", waits)]
+}
+
+test "the one waiter that every circle passes through is canceled, and not a whole stage" {
+  report = analyze(pipeline())
+  expect report.cancel_cost == 1 and report.cancel == ["plan"]
+}
+
 test "a waiter that can never proceed is canceled, though another is cheaper" {
   report = analyze([waiter("a", :all_of([:any_of([]), :on("b")]), 9), waiter("b", :on("a"))])
   expect report.cancel == ["a"]

@@ -50,7 +50,7 @@ A `Waiter` has an `id`, the condition that it `waits` for, and the `cost` of can
 | `cancel`, `cancel_cost` | Whom to cancel, and their total cost. A canceled waiter counts as released for those who wait on it. |
 | `after_cancel` | The other stuck waiters, in an order in which they can then proceed. |
 
-In a core of up to 16 waiters, it cancels the cheapest set that there is. `analyze(waiters, exact_up_to: 24)` raises that limit, and each step can double the time. A larger core gets a heuristic's answer, which has no bound on its cost. On random tangles of 24 waiters, it averaged 5% over the cheapest.
+In a core of up to 16 waiters, it cancels the cheapest set that there is. `analyze(waiters, exact_up_to: 24)` raises that limit, and each step can double the time. A larger core gets a heuristic's answer, which has no bound on its cost. On random tangles of 24 waiters, it averaged 3% over the cheapest. In job graphs that up to four mistaken waits had closed into circles, it cost no more than canceling those culprits in 99 of 100, and 9 times as much in the worst of 27,000.
 
 ## Speed
 A million waiters in a chain, a ring, a star or many pairs took about a second, and under 1 GB. Two shapes take quadratic time:
@@ -83,7 +83,7 @@ These are claims on `analyze`, in stuck.stet, which also defines their terms.
 **Where the proofs stop.** They're for Text and Int ids. Other types run the same code, and a record is tested. They cover calls that return or refuse, so they don't rule out a panic or a call that never ends, though the search for cores is proved to end. None of them relies on `analyze` checking its own answer. They say nothing of time or memory.
 
 **Only tested,** mostly against a slow model on small random snapshots:
-- That `cancel` is the cheapest set for a core within `exact_up_to`, and how close the heuristics come for a larger one. The model checks this for random snapshots of up to 8 waiters, and for a few hard cores of each size from 9 to 16.
+- That `cancel` is the cheapest set for a core within `exact_up_to`, and how close the heuristics come for a larger one. The model checks this for random snapshots of up to 8 waiters, and for a few hard cores of each size from 9 to 16. Larger cores are compared with the exact search at 24 waiters, and with known culprits at up to 1,000.
 - A bystander's `blocked_by` and `nearest_core`.
 - That the lists are in the order that NOTES.md gives.
 - That a call ends without a panic. test/scale.stet tries that on 100,000 waiters.

@@ -1,6 +1,7 @@
 // Chooses whom to cancel. Each core is a problem of its own, since it stays stuck until its own
 // members are canceled, whatever happens outside it.
 
+import ./bottlenecks { find_bottlenecks }
 import ./cheapest { find_cheaper }
 import ./cores { Cores }
 import ./gates { earned_are_freed, frees, frees_all, stays_shut }
@@ -54,13 +55,14 @@ fn propose(cores: Cores, costs: [Cost], exact_up_to: Size) -> List<Size> {
   var demand = Demand(progress)
   for core in cores.members {
     members = core.sorted_by(member => costs[member])
-    var best = estimate(edit progress, edit demand, members, costs)
-    if members.size <= exact_up_to
-        and find_cheaper(edit progress, members, costs, total_cost(best, costs)) is some(cheaper) {
-      best = cheaper
+    guess = estimate(edit progress, edit demand, members, costs)
+    cheaper = if members.size <= exact_up_to {
+      find_cheaper(edit progress, members, costs, total_cost(guess, costs))
+    } else {
+      improve(edit progress, members, costs, guess)
     }
 
-    proposed.extend(best)
+    proposed.extend(cheaper else guess)
   }
 
   proposed
@@ -80,6 +82,18 @@ fn estimate(
   hubs = demand.rank_hubs(edit progress, members, costs)
   by_hubs = prune(edit progress, hubs)
   if total_cost(by_hubs, costs) < total_cost(by_cost, costs) { by_hubs } else { by_cost }
+}
+
+// The guess with the core's bottlenecks in place of whoever they make needless, if that's cheaper.
+fn improve(edit progress: Progress, members: [Size], costs: [Cost], guess: [Size]) -> List<Size>? {
+  cost_to_beat = total_cost(guess, costs)
+
+  // No set costs less than the cheapest member.
+  if cost_to_beat == costs[members[0]] { return none }
+
+  bottlenecks = find_bottlenecks(edit progress, members, costs)
+  victims = prune(edit progress, bottlenecks + guess)
+  if total_cost(victims, costs) < cost_to_beat { victims } else { none }
 }
 
 pub fn total_cost(victims: [Size], costs: [Cost]) -> i128 {

@@ -42,6 +42,15 @@ fn star(size: Size) -> Snapshot {
   waiters
 }
 
+// A ring of stages, whose 20 jobs each need two of the next stage. It has long circles and no
+// bottleneck, which is the worst case for looking for one.
+fn ladder(size: Size) -> Snapshot {
+  List.filled_by(size, id => {
+    next_stage = (id / 20 * 20 + 20) % size
+    Waiter { id, waits: :all_of(on_each([next_stage + id % 20, next_stage + (id + 1) % 20])) }
+  })
+}
+
 fn deeply_nested(depth: Size) -> Snapshot {
   var waits = Condition<Int>.on(0)
   for _ in 0..depth { waits = :all_of([:nothing, waits]) }
@@ -107,6 +116,7 @@ fn main() {
   check("two-way ring", two_way_ring(size), 1, size / 2)
   check("pairs", pairs(size), size / 2, size / 2)
   check("star", star(size), 1, 1)
+  check("ladder", ladder(size), 1, 20)
   check("deeply nested", deeply_nested(size), 1, 1)
   check("any of three", tangle(size, 1), 1, 1)
   check("two of three", tangle(size / 10, 2), 1, none)

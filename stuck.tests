@@ -172,6 +172,13 @@ test "the one waiter that every circle passes through is canceled, and not a who
   expect report.cancel_cost == 1 and report.cancel == ["plan"]
 }
 
+test "of two waiters that every circle passes through, the cheaper is canceled" {
+  (plan_cost, review_cost) = each((3, 50), (50, 3))
+  var jobs = pipeline()
+  review = waiter("review", jobs.remove(jobs.size - 1).waits, review_cost)
+  expect analyze(jobs + [review, waiter("plan", :on("review"), plan_cost)]).cancel_cost == 3
+}
+
 test "a waiter that can never proceed is canceled, though another is cheaper" {
   report = analyze([waiter("a", :all_of([:any_of([]), :on("b")]), 9), waiter("b", :on("a"))])
   expect report.cancel == ["a"]

@@ -181,10 +181,12 @@ test "the rules hold for a fixed set of random snapshots" {
 
 test "the rules hold for any random snapshot" (seed: Int) { expect_rules(random_snapshot(seed, 8)) }
 
-test "the cancel set is sound in snapshots too large to try every set" {
+test "the cancel set and the bystanders are right in snapshots too large to try every set" {
   for seed in 0..100 {
     waiters = random_snapshot(seed, 80)
-    expect_sound_cancel(waiters, analyze(waiters), stuck_after(waiters, []))
+    report = analyze(waiters)
+    expect_sound_cancel(waiters, report, stuck_after(waiters, []))
+    expect_bystanders_explained(waiters, report)
   }
 }
 
@@ -197,7 +199,7 @@ fn random_tangle(seed: Int, size: Size) -> List<Waiter<Int>> {
   })
 }
 
-test "on tangles of 24 waiters, the heuristics average within 10% of the cheapest" {
+test "on tangles of 24 waiters, the heuristics average within 4% of the cheapest" {
   var estimated: i128 = 0, cheapest: i128 = 0
   for seed in 0..200 {
     waiters = random_tangle(seed, 24)
@@ -205,7 +207,7 @@ test "on tangles of 24 waiters, the heuristics average within 10% of the cheapes
     cheapest += analyze(waiters, exact_up_to: 24).cancel_cost
   }
 
-  expect cheapest < estimated and estimated * 100 <= cheapest * 110
+  expect cheapest < estimated and estimated * 100 <= cheapest * 104
 }
 
 // Every set of these waiters that costs less than the limit.
@@ -241,6 +243,42 @@ test "a core of up to 16 waiters loses the cheapest set that there is" {
     for cheaper in sets_cheaper_than(waiters, report.cancel_cost) {
       expect not stuck_after(waiters, cheaper).is_empty()
     }
+  }
+}
+
+// Each waiter needs all or nearly all of several others, so many have to be canceled. A few can
+// never proceed, and the costs may be too close together for a float to tell apart.
+fn dense_tangle(seed: Int, size: Size) -> List<Waiter<Int>> {
+  var rng = random.new(seed)
+  (wait_count, least_cost) = (2 + rng.below(size), if rng.chance(0.3) { 1 << 62 } else { 0 })
+  List.filled_by(size, id => {
+    others =
+      List.filled_by(wait_count, _ => Condition<Int>.on((id + 1 + rng.below(size - 1)) % size))
+    need = if rng.chance(0.1) { wait_count + 1 } else { wait_count - rng.below(2) }
+    Waiter { id, waits: :at_least(need, others), cost: least_cost + rng.below(20) }
+  })
+}
+
+// The cost of the cheapest set that frees everyone, given that the released have gone. Whoever goes
+// next either has their condition met, or is canceled. `known` holds the answers so far.
+fn lowest_cost(waiters: [Waiter<Int>], released: [Int], edit known: Map<List<Int>, i128>) -> i128 {
+  stuck = stuck_after(waiters, released)
+  if known.get(stuck) is some(cost) { return cost }
+
+  gone = all_except(waiters, stuck)
+  lowest = stuck
+      .map(id => cost_of(waiters, [id]) + lowest_cost(waiters, gone + [id], edit known))
+      .min()
+    else 0
+  known[stuck] = lowest
+  lowest
+}
+
+test "a core in which most have to be canceled loses the cheapest set too" {
+  for seed in 0..100 {
+    waiters = dense_tangle(seed, 10 + seed % 5)
+    var known = Map<List<Int>, i128>()
+    expect analyze(waiters).cancel_cost == lowest_cost(waiters, [], edit known)
   }
 }
 

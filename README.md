@@ -74,6 +74,7 @@ These are claims on `analyze`, in stuck.stet, which also defines their terms.
 - Each core is a deadlock: its members all wait on each other, directly or not, and would all stay stuck even if everyone outside it were released.
 - Every such deadlock lies within one core. So none is missed or split, and no bystander is in one.
 - Releasing the cores frees every bystander.
+- A bystander's `nearest_core` is a position in `cores`, and everyone in its `blocked_by` is stuck.
 
 **Whom to cancel**
 - Canceling the set frees everyone else. Every waiter is in just one of `free`, `cancel` and `after_cancel`, and everyone in `after_cancel` has their condition met by the free, the canceled and those before them.
@@ -83,8 +84,8 @@ These are claims on `analyze`, in stuck.stet, which also defines their terms.
 **Where the proofs stop.** They're for Text and Int ids. Other types run the same code, and a record is tested. They cover calls that return or refuse, so they don't rule out a panic or a call that never ends, though the search for cores is proved to end. None of them relies on `analyze` checking its own answer. They say nothing of time or memory.
 
 **Only tested,** mostly against a slow model on small random snapshots:
-- That `cancel` is the cheapest set for a core within `exact_up_to`, and how close the heuristics come for a larger one. The model checks this for random snapshots of up to 8 waiters, and for a few hard cores of each size from 9 to 16. Larger cores are compared with the exact search at 24 waiters, and with known culprits at up to 1,000.
-- A bystander's `blocked_by` and `nearest_core`.
+- That `cancel` is the cheapest set for a core within `exact_up_to`, and how close the heuristics come for a larger one. The model checks this for random snapshots of up to 8 waiters, for dense tangles of 10 to 14, and for a few hard cores of each size from 9 to 16. Larger cores are compared with the exact search at 24 waiters, and with known culprits at up to 1,000.
+- That a bystander's `blocked_by` has just the waiters that block it, and that its `nearest_core` is the nearest.
 - That the lists are in the order that NOTES.md gives.
 - That a call ends without a panic. test/scale.stet tries that on 100,000 waiters.
 

@@ -11,6 +11,10 @@ pub fn trace_bystanders(progress: Progress, cores: [List<Size>]) -> List<Trace> 
     trace.waiter < progress.circuit.waiter_count and not progress.is_open[trace.waiter]
   }
 
+  claim every trace in result {
+    trace.nearest_core < cores.size and are_shut_waiters(progress, trace.blocked_by)
+  }
+
   // Whoever is stuck outside the cores is traced once.
   claim every waiter in 0..progress.circuit.waiter_count {
     result.map(trace => trace.waiter).count_of(waiter)
@@ -20,11 +24,13 @@ pub fn trace_bystanders(progress: Progress, cores: [List<Size>]) -> List<Trace> 
   waiter_count = progress.circuit.waiter_count
   var nearest_core = List<Size?>.filled(waiter_count, none), queue = Deque<Size>()
   for core, members in cores {
+    invariant are_cores(nearest_core, cores.size)
     invariant nearest_core.size == waiter_count and every waiter in 0..waiter_count {
       (nearest_core[waiter] is not none) == joined(cores[..core]).has(waiter)
     }
 
     for at, member in members {
+      invariant are_cores(nearest_core, cores.size)
       invariant nearest_core.size == waiter_count and every waiter in 0..waiter_count {
         (nearest_core[waiter] is not none)
           == (joined(cores[..core]).has(waiter) or members[..at].has(waiter))
@@ -39,6 +45,7 @@ pub fn trace_bystanders(progress: Progress, cores: [List<Size>]) -> List<Trace> 
   var held_up_by = List.filled(waiter_count, List<Size>())
   for waiter in 0..waiter_count {
     invariant every found in bystanders { found.0 < waiter_count and not progress.is_open[found.0] }
+    invariant every found in bystanders { are_shut_waiters(progress, found.1) }
     invariant every other in 0..waiter_count {
       bystanders.map(found => found.0).count_of(other)
         == Int(other < waiter and not progress.is_open[other] and not joined(cores).has(other))
@@ -52,7 +59,11 @@ pub fn trace_bystanders(progress: Progress, cores: [List<Size>]) -> List<Trace> 
 
   // This searches outward from all the cores at once, so the nearest one gets there first.
   while queue.pop_front() is some(blocker) {
+    invariant are_cores(nearest_core, cores.size)
+
     for waiter in held_up_by[blocker] {
+      invariant are_cores(nearest_core, cores.size)
+
       if nearest_core[waiter] is none {
         nearest_core[waiter] = nearest_core[blocker]
         queue.push_back(waiter)
@@ -69,9 +80,15 @@ pub fn trace_bystanders(progress: Progress, cores: [List<Size>]) -> List<Trace> 
 
 // The stuck waiters that are named in the unmet parts of this waiter's condition.
 fn blockers(progress: Progress, waiter: Size) -> List<Size> {
+  claim are_shut_waiters(progress, result)
+
   var found = List<Size>(), unmet: List<Size> = [waiter]
   while unmet.pop() is some(gate) {
+    invariant are_shut_waiters(progress, found)
+
     for input in progress.circuit.gates[gate].inputs {
+      invariant are_shut_waiters(progress, found)
+
       if progress.is_open[input] { continue }
       if input < progress.circuit.waiter_count { found.push(input) } else { unmet.push(input) }
     }
@@ -80,4 +97,16 @@ fn blockers(progress: Progress, waiter: Size) -> List<Size> {
   found.sort()
   found.dedup()
   found
+}
+
+spec fn are_shut_waiters(progress: Progress, gates: [Size]) -> Bool {
+  every gate in gates {
+    gate < progress.circuit.waiter_count and not progress.is_open[gate]
+  }
+}
+
+spec fn are_cores(positions: [Size?], core_count: Int) -> Bool {
+  every position in positions {
+    if position is some(core) { core < core_count }
+  }
 }

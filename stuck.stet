@@ -130,6 +130,14 @@ pub fn analyze<Id: Key + Copy + Owned>(waiters: [Waiter<Id>], exact_up_to: Size 
     }
   }
 
+  // A bystander is only ever pointed to a core that exists, and to waiters who are stuck.
+  claim if succeeds {
+    every bystander in result.bystanders {
+      bystander.nearest_core < result.cores.size
+        and every id in bystander.blocked_by { is_stuck(waiters, [], id) }
+    }
+  }
+
   // Canceling the proposed set frees everyone else.
   claim if succeeds {
     is_everyone_once(waiters, result.free + result.cancel + result.after_cancel)

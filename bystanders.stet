@@ -25,12 +25,8 @@ pub fn trace_bystanders(progress: Progress, cores: [List<Size>]) -> List<Trace> 
   var nearest_core = List<Size?>.filled(waiter_count, none), queue = Deque<Size>()
   for core, members in cores {
     invariant are_cores(nearest_core, cores.size)
-    invariant nearest_core.size == waiter_count and every waiter in 0..waiter_count {
-      (nearest_core[waiter] is not none) == joined(cores[..core]).has(waiter)
-    }
 
     for at, member in members {
-      invariant are_cores(nearest_core, cores.size)
       invariant nearest_core.size == waiter_count and every waiter in 0..waiter_count {
         (nearest_core[waiter] is not none)
           == (joined(cores[..core]).has(waiter) or members[..at].has(waiter))
@@ -62,8 +58,6 @@ pub fn trace_bystanders(progress: Progress, cores: [List<Size>]) -> List<Trace> 
     invariant are_cores(nearest_core, cores.size)
 
     for waiter in held_up_by[blocker] {
-      invariant are_cores(nearest_core, cores.size)
-
       if nearest_core[waiter] is none {
         nearest_core[waiter] = nearest_core[blocker]
         queue.push_back(waiter)
@@ -87,8 +81,6 @@ fn blockers(progress: Progress, waiter: Size) -> List<Size> {
     invariant are_shut_waiters(progress, found)
 
     for input in progress.circuit.gates[gate].inputs {
-      invariant are_shut_waiters(progress, found)
-
       if progress.is_open[input] { continue }
       if input < progress.circuit.waiter_count { found.push(input) } else { unmet.push(input) }
     }

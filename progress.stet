@@ -96,7 +96,6 @@ pub fn Progress.rewind(edit self, mark: Size) {
     }
 
     for done, watcher in @circuit.watchers[gate] {
-      invariant @missing.size == @circuit.gates.size
       invariant every number in 0..@circuit.gates.size {
         @missing[number]
           == missing_before[number] + @circuit.watchers[gate][..done].count_of(number)

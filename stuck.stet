@@ -256,6 +256,8 @@ fn ids_freed_by<Id: Key + Copy + Owned>(
   spec freed = progress.order[first_freed..]
   prove progress.order == before + forced + freed
   proof progress.lists_open_gates_once()
+
+  // Every waiter's gate has now opened, in just one of those three parts of the order.
   prove every at in 0..waiters.size {
     before.count_of(at) + forced.count_of(at) + freed.count_of(at) == 1
   }

@@ -1,9 +1,10 @@
 # Notes
 
 ## Open questions about the spec
-- **What is a core?** The spec doesn't define one. Here it's a largest group whose members all wait on each other, directly or not, and would all stay stuck even if everyone outside the group were released. So a circle that has a way out through another deadlock is made of bystanders, and a deadlock that also waits on another one is a core of its own. Deadlocks that wait on each other both ways are one core.
+- **What is a core?** The spec doesn't define one. Here it's a largest group whose members all wait on each other, directly or not, and would all stay stuck even if everyone outside the group were released. So a circle that has a way out through another deadlock is made of bystanders, and a deadlock that also waits on another one is a core of its own. Deadlocks that wait on each other both ways are one core. A wait counts even where it couldn't help: if `a` asks for 3 of `b` and `c`, which both wait on `a`, all three are the core. The alternative is to call `b` and `c` bystanders.
 - **What does canceling do?** Here a canceled waiter counts as released for everyone who waits on it, as when a transaction is aborted and gives up its locks. That doesn't fit a waiter whose followers need its result.
-- **How low is "low-cost"?** The cheapest set is NP-hard to find. Here it's the cheapest for a core of up to 16 waiters, which the caller can change, and a heuristic's best for a larger one.
+- **How low is "low-cost"?** The cheapest set is NP-hard to find. Here it's the cheapest for a core of up to 16 waiters, which the caller can change, and a heuristic's best for a larger one, which can be several times the cheapest. Is that low enough? The alternative is a longer search, with a time limit that the caller gives.
+- **How large can a snapshot be?** The spec gives no size or time. Here nothing is refused for its size, and the shapes that README.md lists as quadratic can take a minute or more at 100,000 waiters. If a snapshot can come from someone who isn't trusted, the alternative is a limit on the work, past which `analyze` fails.
 
 ## Rules that must always hold
 1. Everyone who is called free comes in an order in which each one's condition is met by those before it.

@@ -53,11 +53,13 @@ A `Waiter` has an `id`, the condition that it `waits` for, and the `cost` of can
 In a core of up to 16 waiters, it cancels the cheapest set that there is. `analyze(waiters, exact_up_to: 24)` raises that limit, and each step can double the time. A larger core gets a heuristic's answer, which has no bound on its cost. On random tangles of 24 waiters, it averaged 3% over the cheapest. In job graphs that up to four mistaken waits had closed into circles, it cost no more than canceling those culprits in 99 of 100, and 9 times as much in the worst of 27,000.
 
 ## Speed
-A million waiters in a chain, a ring, a star or many pairs took about a second, and under 1 GB. Two shapes take quadratic time:
-- One large random tangle in which many have to be canceled: 0.3 s for 10,000 waiters, and about a minute for 100,000.
-- Cores that only come apart one at a time: 0.05 s for 1,000 of them, and 7 s for 10,000.
+A million waiters in a chain, a ring, a star or many pairs took about a second, and under 1 GB. Two things can take quadratic time:
+- **A large core in which many have to be canceled,** since showing that each is needed can take a pass over the core. A random tangle took 0.3 s for 10,000 waiters, and about a minute for 100,000.
+- **Cores that only come apart one at a time,** since each takes a pass over the whole snapshot. That took 0.05 s for 1,000 of them, and 7 s for 10,000. Beside a million running waiters, the 1,000 took 15 s.
 
-The exact search took 4 ms for a hard core of 16. test/scale.stet builds all these shapes.
+The exact search took 4 ms for each hard core of 16, and 20 s for one of 28. Nothing but `exact_up_to` limits it, so don't set that high just in case.
+
+test/scale.stet builds most of these shapes.
 
 ## What's proved
 These are claims on `analyze`, in stuck.stet, which also defines their terms.

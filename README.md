@@ -50,7 +50,7 @@ A `Waiter` has an `id`, the condition that it `waits` for, and the `cost` of can
 | `cancel`, `cancel_cost` | Whom to cancel, and their total cost. A canceled waiter counts as released for those who wait on it. |
 | `after_cancel` | The other stuck waiters, in an order in which they can then proceed. |
 
-In a core of up to 16 waiters, it cancels the cheapest set that there is. `analyze(waiters, exact_up_to: 24)` raises that limit, and each step can double the time. A larger core gets a heuristic's answer, which has no bound on its cost. On random tangles of 24 waiters, it averaged 3% over the cheapest. In job graphs that up to four mistaken waits had closed into circles, it cost no more than canceling those culprits in 99 of 100, and 9 times as much in the worst of 27,000.
+In a core of up to 16 waiters, it cancels the cheapest set that there is. `analyze(waiters, exact_up_to: 24)` raises that limit, and each step can double the time. A larger core gets a heuristic's answer, which has no bound on its cost. On random tangles of 24 waiters, it averaged 3% over the cheapest. On 27,000 random job graphs in which up to four jobs have a mistaken wait, it cost more than canceling those jobs in 1%, and at worst 9 times as much.
 
 ## Speed
 A million waiters in a chain, a ring, a star or many pairs took about a second, and under 1 GB. Two things can take quadratic time:

@@ -49,6 +49,15 @@ pub data Bystander<Id> {
   nearest_core: Size,
 }
 
+// What to do about one core.
+pub data Plan<Id> {
+  // The core's share of `Report.cancel`, and what that costs.
+  cancel: List<Id>,
+  cost: i128,
+  // Whether the core is within `exact_up_to`, so that no cheaper set would do.
+  is_exact: Bool,
+}
+
 pub data Report<Id> {
   // Everyone who can proceed. Each one's condition is met by those who come before it.
   free: List<Id>,
@@ -63,6 +72,8 @@ pub data Report<Id> {
   cancel_cost: i128,
   // All the other stuck waiters, in an order in which they can proceed after that.
   after_cancel: List<Id>,
+  // A plan for each of the cores, at the same position.
+  plans: List<Plan<Id>> = [],
 }
 
 // Works out who is really stuck. Everyone who is waited on has to be in the snapshot, once.
@@ -173,6 +184,7 @@ pub fn analyze<Id: Key + Copy + Owned>(waiters: [Waiter<Id>], exact_up_to: Size 
   costs = waiters.map(waiter => waiter.cost)
   victims = choose_victims(cores, costs, exact_up_to)
   cancel = ids_of(waiters, victims)
+  plans = make_plans(waiters, cores.members, victims, costs, exact_up_to)
 
   // These steps carry what's known about gates over to ids. First, each waiter is reported once.
   spec behind = traces.map(trace => trace.waiter)
@@ -208,6 +220,7 @@ pub fn analyze<Id: Key + Copy + Owned>(waiters: [Waiter<Id>], exact_up_to: Size 
     cancel,
     cancel_cost: total_cost(victims, costs),
     after_cancel: ids_freed_by(waiters, edit progress, victims),
+    plans,
   }
 }
 
@@ -267,6 +280,26 @@ fn ids_freed_by<Id: Key + Copy + Owned>(
 
   proof earned_gates_release(waiters, progress.circuit.gates, progress.order, first_freed, given)
   ids_of(waiters, progress.order[first_freed..])
+}
+
+fn make_plans<Id: Key + Copy + Owned>(
+  waiters: [Waiter<Id>],
+  cores: [List<Size>],
+  victims: [Size],
+  costs: [Cost],
+  exact_up_to: Size,
+) -> List<Plan<Id>> {
+  var is_victim = List.filled(waiters.size, false)
+  for victim in victims { is_victim[victim] = true }
+
+  cores.map(core => {
+    share = core.filter(member => is_victim[member])
+    Plan {
+      cancel: ids_of(waiters, share),
+      cost: total_cost(share, costs),
+      is_exact: core.size <= exact_up_to,
+    }
+  })
 }
 
 // The ids of the waiters among these gates.

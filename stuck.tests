@@ -129,6 +129,21 @@ test "a circle loses its cheapest member, and never a bystander" {
   expect report.after_cancel == ["a", "c", "behind"]
 }
 
+test "each core has a plan with its own share of the cancel set" {
+  waiters: List<Waiter<Text>> = [
+    waiter("a", :all_of(on_each("a c")), 2),
+    waiter("b", :on("b"), 4),
+    waiter("c", :all_of(on_each("a c")), 8),
+  ]
+
+  report = analyze(waiters, exact_up_to: 1)
+  expect report.cores == [["a", "c"], ["b"]] and report.cancel == ["a", "b", "c"]
+  expect report.plans == [
+    Plan { cancel: ["a", "c"], cost: 10, is_exact: false },
+    Plan { cancel: ["b"], cost: 4, is_exact: true },
+  ]
+}
+
 test "a waiter that costs nothing is still spared if it can be" {
   report = analyze([waiter("a", :all_of(on_each("a b")), 3), waiter("b", :on("a"), 0)])
   expect report.cancel == ["a"]

@@ -117,8 +117,12 @@ fn expect_rules(waiters: [Waiter<Int>]) {
   expect stuck_after(waiters, in_cores).is_empty()
   expect_bystanders_explained(waiters, report)
 
-  expect_sound_cancel(waiters, report, stuck)
-  expect_sound_cancel(waiters, analyze(waiters, exact_up_to: 0), stuck)
+  for exact_up_to in [0, 2, 16] {
+    limited = analyze(waiters, exact_up_to)
+    expect_sound_cancel(waiters, limited, stuck)
+    expect_plans(waiters, limited, exact_up_to)
+  }
+
   enough = subsets(stuck).filter(canceled => stuck_after(waiters, canceled).is_empty())
   expect report.cancel_cost == enough.map(canceled => cost_of(waiters, canceled)).min()
 }
@@ -130,6 +134,22 @@ fn expect_sound_cancel(waiters: [Waiter<Int>], report: Report<Int>, stuck: [Int]
   expect report.cancel_cost == cost_of(waiters, report.cancel)
   for spared in report.cancel {
     expect stuck_after(waiters, report.cancel.filter(id => id != spared)).has(spared)
+  }
+}
+
+fn expect_plans(waiters: [Waiter<Int>], report: Report<Int>, exact_up_to: Size) {
+  expect report.plans.size == report.cores.size
+  expect report.plans.sum(plan => plan.cost) == report.cancel_cost
+  for at, plan in report.plans {
+    core = report.cores[at]
+    expect plan.cancel == report.cancel.filter(id => core.has(id))
+    expect plan.cost == cost_of(waiters, plan.cancel)
+    expect plan.is_exact == (core.size <= exact_up_to)
+    if plan.is_exact {
+      others = all_except(waiters, core)
+      enough = subsets(core).filter(canceled => stuck_after(waiters, others + canceled).is_empty())
+      expect plan.cost == enough.map(canceled => cost_of(waiters, canceled)).min()
+    }
   }
 }
 

@@ -13,6 +13,7 @@ import ./encoding {
 import ./gates { frees_all, is_earned, is_settled }
 import ./progress { Progress }
 import ./tally { costs_add_up, ids_of_waiters, joined_ids, three_lists_have_everyone }
+import ./unbreakable { find_unbreakable }
 import ./victims { choose_victims, total_cost }
 
 // What a waiter needs before it can proceed. Conditions nest to any depth.
@@ -27,7 +28,13 @@ pub type Condition<Id> =
 pub type Cost = Int where it >= 0
 
 // An id can be of any type that a Map can have as a key, such as a Text or an Int.
-pub data Waiter<Id> { id: Id, waits: Condition<Id> = :nothing, cost: Cost = 1 }
+pub data Waiter<Id> {
+  id: Id,
+  waits: Condition<Id> = :nothing,
+  cost: Cost = 1,
+  // A waiter is called protected if this is false.
+  cancelable: Bool = true,
+}
 
 // Why a snapshot was refused. Guessing what it meant could hide a deadlock, or invent one.
 pub type Problem<Id> = duplicate(id: Id) | unknown(waiter: Id, waits_on: Id)
@@ -56,6 +63,8 @@ pub data Plan<Id> {
   cost: i128,
   // Whether the core is within `exact_up_to`, so that no cheaper set would do.
   is_exact: Bool,
+  // The largest deadlocks in the core that are made only of protected waiters. These need a person.
+  unbreakable: List<List<Id>>,
 }
 
 pub data Report<Id> {
@@ -182,9 +191,11 @@ pub fn analyze<Id: Key + Copy + Owned>(waiters: [Waiter<Id>], exact_up_to: Size 
 
   core_ids = cores.members.map(core => ids_of(waiters, core))
   costs = waiters.map(waiter => waiter.cost)
+  is_cancelable = waiters.map(waiter => waiter.cancelable)
+  unbreakable = find_unbreakable(cores, is_cancelable)
   victims = choose_victims(cores, costs, exact_up_to)
   cancel = ids_of(waiters, victims)
-  plans = make_plans(waiters, cores.members, victims, costs, exact_up_to)
+  plans = make_plans(waiters, cores.members, unbreakable, victims, costs, exact_up_to)
 
   // These steps carry what's known about gates over to ids. First, each waiter is reported once.
   spec behind = traces.map(trace => trace.waiter)
@@ -285,6 +296,7 @@ fn ids_freed_by<Id: Key + Copy + Owned>(
 fn make_plans<Id: Key + Copy + Owned>(
   waiters: [Waiter<Id>],
   cores: [List<Size>],
+  unbreakable: [List<Size>],
   victims: [Size],
   costs: [Cost],
   exact_up_to: Size,
@@ -292,12 +304,16 @@ fn make_plans<Id: Key + Copy + Owned>(
   var is_victim = List.filled(waiters.size, false)
   for victim in victims { is_victim[victim] = true }
 
+  var groups_starting_at = Map<Size, List<Id>>()
+  for group in unbreakable { groups_starting_at[group[0]] = ids_of(waiters, group) }
+
   cores.map(core => {
     share = core.filter(member => is_victim[member])
     Plan {
       cancel: ids_of(waiters, share),
       cost: total_cost(share, costs),
       is_exact: core.size <= exact_up_to,
+      unbreakable: core.filter_map(member => groups_starting_at.get(member)),
     }
   })
 }

@@ -139,8 +139,8 @@ test "each core has a plan with its own share of the cancel set" {
   report = analyze(waiters, exact_up_to: 1)
   expect report.cores == [["a", "c"], ["b"]] and report.cancel == ["a", "b", "c"]
   expect report.plans == [
-    Plan { cancel: ["a", "c"], cost: 10, is_exact: false },
-    Plan { cancel: ["b"], cost: 4, is_exact: true },
+    Plan { cancel: ["a", "c"], cost: 10, is_exact: false, unbreakable: [] },
+    Plan { cancel: ["b"], cost: 4, is_exact: true, unbreakable: [] },
   ]
 }
 

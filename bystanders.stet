@@ -73,7 +73,7 @@ pub fn trace_bystanders(progress: Progress, cores: [List<Size>]) -> List<Trace> 
 }
 
 // The stuck waiters that are named in the unmet parts of this waiter's condition.
-fn blockers(progress: Progress, waiter: Size) -> List<Size> {
+pub fn blockers(progress: Progress, waiter: Size) -> List<Size> {
   claim are_shut_waiters(progress, result)
 
   var found = List<Size>(), unmet: List<Size> = [waiter]
@@ -91,7 +91,7 @@ fn blockers(progress: Progress, waiter: Size) -> List<Size> {
   found
 }
 
-spec fn are_shut_waiters(progress: Progress, gates: [Size]) -> Bool {
+pub spec fn are_shut_waiters(progress: Progress, gates: [Size]) -> Bool {
   every gate in gates {
     gate < progress.circuit.waiter_count and not progress.is_open[gate]
   }

@@ -27,7 +27,10 @@ pub fn Demand.rank_hubs(
   costs: [Cost],
 ) -> List<Size> {
   mark = progress.order.size
-  var offers = Heap.of(members.map(member => @offer(progress, member, costs)), is_better)
+
+  // A member that only an unbreakable group waited on is on no circle any more.
+  wanted = members.filter(member => @counts[member] > 0)
+  var offers = Heap.of(wanted.map(member => @offer(progress, member, costs)), is_better)
   var hubs = List<Size>()
   while offers.pop(is_better) is some(earlier) {
     if progress.is_open[earlier.waiter] { continue }

@@ -2,7 +2,7 @@
 
 pub module
 
-import ./bystanders { trace_bystanders }
+import ./bystanders { blockers, trace_bystanders }
 import ./circuit { compile }
 import ./cores { find_cores }
 import ./deadlocks { cores_cover_deadlocks, freed_are_not_stuck, knot_is_deadlock }
@@ -24,7 +24,7 @@ pub type Condition<Id> =
   | any_of(List<Condition<Id>>)
   | at_least(Int, List<Condition<Id>>)
 
-// What would be lost by canceling a waiter, in any unit.
+// What would be lost by canceling a waiter, in any unit. A protected waiter's is ignored.
 pub type Cost = Int where it >= 0
 
 // An id can be of any type that a Map can have as a key, such as a Text or an Int.
@@ -32,7 +32,7 @@ pub data Waiter<Id> {
   id: Id,
   waits: Condition<Id> = :nothing,
   cost: Cost = 1,
-  // A waiter is called protected if this is false.
+  // A waiter is called protected if this is false, and is never canceled.
   cancelable: Bool = true,
 }
 
@@ -56,12 +56,19 @@ pub data Bystander<Id> {
   nearest_core: Size,
 }
 
+// A waiter that can't proceed even after the canceling.
+pub data StillStuck<Id> {
+  id: Id,
+  // The waiters that are named in the parts of its condition that are still unmet by then.
+  blocked_by: List<Id>,
+}
+
 // What to do about one core.
 pub data Plan<Id> {
   // The core's share of `Report.cancel`, and what that costs.
   cancel: List<Id>,
   cost: i128,
-  // Whether the core is within `exact_up_to`, so that no cheaper set would do.
+  // Whether the core has at most `exact_up_to` cancelable members, so that no cheaper set would do.
   is_exact: Bool,
   // The largest deadlocks in the core that are made only of protected waiters. These need a person.
   unbreakable: List<List<Id>>,
@@ -75,20 +82,23 @@ pub data Report<Id> {
   cores: List<List<Id>>,
   // The rest of the stuck, who could all proceed if the cores were released.
   bystanders: List<Bystander<Id>>,
-  // Canceling these frees everyone else, and none of them can be spared. A canceled waiter counts
-  // as released for those who wait on it.
+  // Canceling these frees everyone else, once any unbreakable groups are released too, and none of
+  // them can be spared. A canceled waiter counts as released for those who wait on it.
   cancel: List<Id>,
   cancel_cost: i128,
-  // All the other stuck waiters, in an order in which they can proceed after that.
+  // Those who can proceed after just the canceling, in an order in which they can.
   after_cancel: List<Id>,
+  // Everyone who is left. It's empty exactly when there's no unbreakable group.
+  still_stuck: List<StillStuck<Id>> = [],
   // A plan for each of the cores, at the same position.
   plans: List<Plan<Id>> = [],
 }
 
 // Works out who is really stuck. Everyone who is waited on has to be in the snapshot, once.
 //
-// In a core of at most `exact_up_to` waiters, it cancels the cheapest set that there is. Each step
-// up in that limit can double the time that takes. A larger core gets a heuristic's answer.
+// In a core with at most `exact_up_to` cancelable members, it cancels the cheapest set that there
+// is. Each step up in that limit can double the time that takes. A core with more gets a
+// heuristic's answer.
 pub fn analyze<Id: Key + Copy + Owned>(waiters: [Waiter<Id>], exact_up_to: Size = 16) -> Report<Id>
     fails Problem<Id> {
   // A snapshot is refused exactly when an id is repeated or unknown, and the reason given is true.
@@ -158,16 +168,35 @@ pub fn analyze<Id: Key + Copy + Owned>(waiters: [Waiter<Id>], exact_up_to: Size 
     }
   }
 
-  // Canceling the proposed set frees everyone else.
+  // Every waiter is free, is canceled, proceeds after that or is still stuck.
   claim if succeeds {
-    is_everyone_once(waiters, result.free + result.cancel + result.after_cancel)
-      and is_release_order(waiters, result.free + result.cancel, result.after_cancel)
+    is_everyone_once(
+      waiters,
+      result.free + result.cancel + result.after_cancel + result.still_stuck.map(left => left.id),
+    ) and is_release_order(waiters, result.free + result.cancel, result.after_cancel)
   }
 
-  // Spare any one of the set, and that one stays stuck.
+  // Canceling the proposed set frees everyone else, once the unbreakable groups are released too.
+  claim if succeeds {
+    every waiter in waiters {
+      (unbreakable_ids(result.plans) + result.cancel).has(waiter.id)
+        or not is_stuck(waiters, unbreakable_ids(result.plans) + result.cancel, waiter.id)
+    }
+  }
+
+  // With no such group, the canceling is enough.
+  claim if succeeds {
+    result.still_stuck.is_empty() == every plan in result.plans { plan.unbreakable.is_empty() }
+  }
+
+  // Spare any one of the set, and that one stays stuck, even with those groups released.
   claim if succeeds {
     every spared in result.cancel {
-      is_stuck(waiters, result.cancel.filter(id => id != spared), spared)
+      is_stuck(
+        waiters,
+        unbreakable_ids(result.plans) + result.cancel.filter(id => id != spared),
+        spared,
+      )
     }
   }
 
@@ -193,7 +222,8 @@ pub fn analyze<Id: Key + Copy + Owned>(waiters: [Waiter<Id>], exact_up_to: Size 
   costs = waiters.map(waiter => waiter.cost)
   is_cancelable = waiters.map(waiter => waiter.cancelable)
   unbreakable = find_unbreakable(cores, is_cancelable)
-  victims = choose_victims(cores, costs, exact_up_to)
+  victims =
+    choose_victims(cores, unbreakable.flat_map(group => group), is_cancelable, costs, exact_up_to)
   cancel = ids_of(waiters, victims)
   plans = make_plans(waiters, cores.members, unbreakable, victims, costs, exact_up_to)
 
@@ -224,13 +254,15 @@ pub fn analyze<Id: Key + Copy + Owned>(waiters: [Waiter<Id>], exact_up_to: Size 
   proof costs_add_up(waiters, costs, victims)
   proof none_can_be_spared(waiters, circuit.gates, cores.isolated.gates, victims)
 
+  after_cancel = ids_freed_by(waiters, edit progress, victims)
   Report {
     free,
     cores: core_ids,
     bystanders,
     cancel,
     cancel_cost: total_cost(victims, costs),
-    after_cancel: ids_freed_by(waiters, edit progress, victims),
+    after_cancel,
+    still_stuck: list_still_stuck(waiters, progress),
     plans,
   }
 }
@@ -293,6 +325,22 @@ fn ids_freed_by<Id: Key + Copy + Owned>(
   ids_of(waiters, progress.order[first_freed..])
 }
 
+fn list_still_stuck<Id: Key + Copy + Owned>(
+  waiters: [Waiter<Id>],
+  progress: Progress,
+) -> List<StillStuck<Id>> {
+  var still_stuck = List<StillStuck<Id>>()
+  for at, waiter in waiters {
+    if progress.is_open[at] { continue }
+    still_stuck.push(StillStuck {
+      id: waiter.id,
+      blocked_by: ids_of(waiters, blockers(progress, at)),
+    })
+  }
+
+  still_stuck
+}
+
 fn make_plans<Id: Key + Copy + Owned>(
   waiters: [Waiter<Id>],
   cores: [List<Size>],
@@ -312,7 +360,7 @@ fn make_plans<Id: Key + Copy + Owned>(
     Plan {
       cancel: ids_of(waiters, share),
       cost: total_cost(share, costs),
-      is_exact: core.size <= exact_up_to,
+      is_exact: core.count(member => waiters[member].cancelable) <= exact_up_to,
       unbreakable: core.filter_map(member => groups_starting_at.get(member)),
     }
   })
@@ -413,6 +461,11 @@ pub spec fn joined<T: Key>(groups: [List<T>]) -> [T] {
 
   last = groups.last() else return []
   joined(groups[..groups.size - 1]) + last
+}
+
+// The members of all the unbreakable groups.
+pub spec fn unbreakable_ids<Id: Key>(plans: [Plan<Id>]) -> [Id] {
+  joined(plans.map(plan => joined(plan.unbreakable)))
 }
 
 // The list has each waiter's id once, and nothing else.

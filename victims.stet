@@ -3,6 +3,7 @@
 
 import ./bottlenecks { find_bottlenecks }
 import ./cheapest { find_cheaper }
+import ./condense { condense }
 import ./cores { Cores }
 import ./gates { earned_are_freed, frees, frees_all, stays_shut }
 import ./hubs { Demand }
@@ -10,39 +11,46 @@ import ./progress { Progress }
 import ./prune { prune }
 import ./stuck { Cost }
 
-// Returns waiters whose canceling frees every core, and none that can be spared, in order.
-pub fn choose_victims(cores: Cores, costs: [Cost], exact_up_to: Size) -> List<Size> {
-  claim frees_all(cores.isolated.gates, cores.isolated.waiter_count, result)
+// Returns cancelable waiters, in order, whose canceling frees every core once the unbreakable
+// waiters are released too. None of them can be spared.
+pub fn choose_victims(
+  cores: Cores,
+  unbreakable: [Size],
+  is_cancelable: [Bool],
+  costs: [Cost],
+  exact_up_to: Size,
+) -> List<Size> {
+  claim frees_all(cores.isolated.gates, cores.isolated.waiter_count, unbreakable + result)
   claim every victim in result {
-    result.count_of(victim) == 1 and stays_shut(cores.isolated.gates, [], result, victim)
+    result.count_of(victim) == 1 and stays_shut(cores.isolated.gates, unbreakable, result, victim)
   }
 
   var progress = Progress(cores.isolated)
-  proof earned_are_freed(cores.isolated.gates, progress.order, 0)
-  enough = make_enough(edit progress, propose(cores, costs, exact_up_to))
+  progress.force(unbreakable)
+  proposed = propose(progress, cores.members, is_cancelable, costs, exact_up_to)
+  enough = make_enough(edit progress, proposed, is_cancelable)
 
   // Even the cheapest set may hold a needless waiter, if that one costs nothing.
   prune(edit progress, enough).sorted()
 }
 
-// The proposed waiters, and then any that they'd leave stuck. So a poor proposal only makes the
-// answer cost more. It leaves `progress` as it found it.
-fn make_enough(edit progress: Progress, proposed: [Size]) -> List<Size> {
-  proved require frees(progress.circuit.gates, [], progress.order)
+// Those of the proposed and the ones they'd leave stuck who can be canceled. So a poor proposal
+// only makes the answer cost more. It leaves `progress` as it found it.
+fn make_enough(edit progress: Progress, proposed: [Size], is_cancelable: [Bool]) -> List<Size> {
   claim identical(progress.circuit, old progress.circuit) and progress.order == old progress.order
-  claim frees_all(progress.circuit.gates, progress.circuit.waiter_count, result)
+  claim every gate in result { gate < progress.circuit.waiter_count and is_cancelable[gate] }
+  claim every waiter in 0..progress.circuit.waiter_count {
+    if is_cancelable[waiter] {
+      frees(progress.circuit.gates, progress.order + result, [waiter])
+    }
+  }
 
   waiter_count = progress.circuit.waiter_count
-  var enough = proposed.filter(gate => gate < waiter_count)
-  spec forced = enough
+  var enough = proposed.filter(gate => gate < waiter_count and is_cancelable[gate])
   mark = progress.order.size
-  first_freed = progress.force(enough)
-  proof earned_are_freed(progress.circuit.gates, progress.order, first_freed)
+  progress.force(enough)
   for waiter in 0..waiter_count {
-    invariant forced.is_prefix_of(enough) and every gate in enough { gate < waiter_count }
-    invariant every other in 0..waiter { progress.order.has(other) or enough.has(other) }
-
-    if not progress.is_open[waiter] { enough.push(waiter) }
+    if is_cancelable[waiter] and not progress.is_open[waiter] { enough.push(waiter) }
   }
 
   progress.rewind(mark)
@@ -50,22 +58,58 @@ fn make_enough(edit progress: Progress, proposed: [Size]) -> List<Size> {
 }
 
 // Nothing that's proved depends on what this returns, so any heuristic can go here.
-fn propose(cores: Cores, costs: [Cost], exact_up_to: Size) -> List<Size> {
-  var progress = Progress(cores.isolated), proposed = List<Size>()
+fn propose(
+  start: Progress,
+  cores: [List<Size>],
+  is_cancelable: [Bool],
+  costs: [Cost],
+  exact_up_to: Size,
+) -> List<Size> {
+  var progress = start, proposed = List<Size>()
   var demand = Demand(progress)
-  for core in cores.members {
-    members = core.sorted_by(member => costs[member])
-    guess = estimate(edit progress, edit demand, members, costs)
-    cheaper = if members.size <= exact_up_to {
-      find_cheaper(edit progress, members, costs, total_cost(guess, costs))
-    } else {
-      improve(edit progress, members, costs, guess)
+  for core in cores {
+    candidates = core.filter(member => is_cancelable[member] and not progress.is_open[member])
+    if candidates.size == core.size {
+      proposed.extend(search(edit progress, edit demand, core, costs, exact_up_to))
+    } else if not candidates.is_empty() {
+      proposed.extend(search_among(progress, candidates, costs, exact_up_to))
     }
-
-    proposed.extend(cheaper else guess)
   }
 
   proposed
+}
+
+// Searches a core that has protected members, as if the candidates were its only waiters.
+fn search_among(
+  start: Progress,
+  candidates: [Size],
+  costs: [Cost],
+  exact_up_to: Size,
+) -> List<Size> {
+  circuit = condense(start, candidates)
+  var progress = Progress(circuit)
+  var demand = Demand(progress)
+  members = List<Size>.filled_by(candidates.size, at => at)
+  own_costs = candidates.map(candidate => costs[candidate])
+  search(edit progress, edit demand, members, own_costs, exact_up_to).map(at => candidates[at])
+}
+
+fn search(
+  edit progress: Progress,
+  edit demand: Demand,
+  core: [Size],
+  costs: [Cost],
+  exact_up_to: Size,
+) -> List<Size> {
+  members = core.sorted_by(member => costs[member])
+  guess = estimate(edit progress, edit demand, members, costs)
+  cheaper = if members.size <= exact_up_to {
+    find_cheaper(edit progress, members, costs, total_cost(guess, costs))
+  } else {
+    improve(edit progress, members, costs, guess)
+  }
+
+  cheaper else guess
 }
 
 // The better of two quick answers for a core, whose members are in order of cost. The first is

@@ -8,7 +8,7 @@ import stuck { Condition, Cost, Waiter, analyze }
 type Needs = everyone | majority | nested
 type Costs = equal | close | far_apart
 
-data Planted { waiters: List<Waiter<Int>>, culprits_cost: Int }
+data Planted { waiters: List<Waiter<Int>>, culprits: List<Int>, culprits_cost: Int }
 
 fn random_cost(edit rng: random.Rng, costs: Costs) -> Cost {
   match costs {
@@ -53,17 +53,35 @@ fn plant(seed: Int, size: Size, needs: Needs, costs: Costs) -> Planted {
 
   culprits_cost = culprits.sum(id => waiters[id].cost)
   rng.shuffle(edit waiters)
-  Planted { waiters, culprits_cost }
+  Planted { waiters, culprits, culprits_cost }
 }
 
 test "where a few culprits cause it all, the cancel set costs about what they do, or less" {
   (size, needs, costs) = (each(40, 200, 1000), each(Needs.all), each(Costs.all))
   var total: i128 = 0, culprits_total = 0
   for seed in 0..40 {
-    Planted { waiters, culprits_cost } = plant(seed, size, needs, costs)
+    Planted { waiters, culprits_cost, .. } = plant(seed, size, needs, costs)
     cost = analyze(waiters).cancel_cost
     expect cost <= 3 * culprits_cost
     total += cost
+    culprits_total += culprits_cost
+  }
+
+  expect total <= culprits_total
+}
+
+test "that's so too when half of the others are protected" {
+  (size, needs, costs) = (each(40, 200, 1000), each(Needs.all), each(Costs.all))
+  var total: i128 = 0, culprits_total = 0
+  for seed in 0..40 {
+    Planted { waiters, culprits, culprits_cost } = plant(seed, size, needs, costs)
+    report = analyze(waiters.map(waiter => Waiter {
+      ..waiter,
+      cancelable: waiter.id % 2 == 0 or culprits.has(waiter.id),
+    }))
+
+    expect report.still_stuck.is_empty() and report.cancel_cost <= 3 * culprits_cost
+    total += report.cancel_cost
     culprits_total += culprits_cost
   }
 

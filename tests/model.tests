@@ -75,11 +75,28 @@ fn subsets(ids: [Int]) -> List<List<Int>> {
   found
 }
 
-fn largest_deadlocks(waiters: [Waiter<Int>]) -> List<List<Int>> {
-  deadlocks = subsets(stuck_after(waiters, [])).filter(group => is_deadlock(waiters, group))
-  deadlocks.filter(
-    group => deadlocks.all(other => other == group or not group.all(id => other.has(id)))
-  )
+// The largest deadlocks that are made only of these waiters, in order of their first members.
+fn largest_deadlocks(waiters: [Waiter<Int>], among: [Int]) -> List<List<Int>> {
+  deadlocks = subsets(among).filter(group => is_deadlock(waiters, group))
+  deadlocks
+    .filter(group => deadlocks.all(other => other == group or not group.all(id => other.has(id))))
+    .sorted_by(group => position_of(waiters, group[0]))
+}
+
+fn cancelable_among(waiters: [Waiter<Int>], ids: [Int]) -> List<Int> {
+  ids.filter(id => waiters[position_of(waiters, id)].cancelable)
+}
+
+fn unbreakable_ids(report: Report<Int>) -> List<Int> {
+  report.plans.flat_map(plan => plan.unbreakable.flat_map(group => group))
+}
+
+// The cost of the cheapest set of the candidates that frees everyone, once the given are released.
+fn cheapest_of(waiters: [Waiter<Int>], given: [Int], candidates: [Int]) -> i128? {
+  subsets(cancelable_among(waiters, candidates))
+    .filter(canceled => stuck_after(waiters, given + canceled).is_empty())
+    .map(canceled => cost_of(waiters, canceled))
+    .min()
 }
 
 fn expect_bystanders_explained(waiters: [Waiter<Int>], report: Report<Int>) {
@@ -110,8 +127,7 @@ fn expect_rules(waiters: [Waiter<Int>]) {
   expect stuck.sorted() == stuck_after(waiters, []).sorted()
   expect (report.free + stuck).sorted() == all_except(waiters, []).sorted()
 
-  by_first_member = largest_deadlocks(waiters).sorted_by(core => position_of(waiters, core[0]))
-  expect report.cores == by_first_member
+  expect report.cores == largest_deadlocks(waiters, stuck_after(waiters, []))
   expect report.bystanders.map(bystander => bystander.id)
     == all_except(waiters, report.free + in_cores)
   expect stuck_after(waiters, in_cores).is_empty()
@@ -123,17 +139,32 @@ fn expect_rules(waiters: [Waiter<Int>]) {
     expect_plans(waiters, limited, exact_up_to)
   }
 
-  enough = subsets(stuck).filter(canceled => stuck_after(waiters, canceled).is_empty())
-  expect report.cancel_cost == enough.map(canceled => cost_of(waiters, canceled)).min()
+  expect report.cancel_cost == cheapest_of(waiters, unbreakable_ids(report), stuck)
+
+  unbreakable = largest_deadlocks(waiters, all_except(waiters, cancelable_among(waiters, stuck)))
+  expect report.plans.map(plan => plan.unbreakable)
+    == report.cores.map(core => unbreakable.filter(group => core.has(group[0])))
 }
 
 fn expect_sound_cancel(waiters: [Waiter<Int>], report: Report<Int>, stuck: [Int]) {
+  left = report.still_stuck.map(waiter => waiter.id)
   expect_valid_order(waiters, report.free + report.cancel, report.after_cancel)
-  expect (report.cancel + report.after_cancel).sorted() == stuck.sorted()
-  expect report.cancel == all_except(waiters, report.free + report.after_cancel)
+  expect (report.cancel + report.after_cancel + left).sorted() == stuck.sorted()
+  expect report.cancel == all_except(waiters, report.free + report.after_cancel + left)
+  expect report.cancel == cancelable_among(waiters, report.cancel)
   expect report.cancel_cost == cost_of(waiters, report.cancel)
+
+  unbreakable = unbreakable_ids(report)
+  expect stuck_after(waiters, unbreakable + report.cancel).is_empty()
   for spared in report.cancel {
-    expect stuck_after(waiters, report.cancel.filter(id => id != spared)).has(spared)
+    expect stuck_after(waiters, unbreakable + report.cancel.filter(id => id != spared)).has(spared)
+  }
+
+  expect unbreakable.is_empty() == stuck_after(waiters, cancelable_among(waiters, stuck)).is_empty()
+  expect left == stuck_after(waiters, report.cancel) and left.is_empty() == unbreakable.is_empty()
+  for waiter in report.still_stuck {
+    named = blockers(condition_of(waiters, waiter.id), all_except(waiters, left))
+    expect waiter.blocked_by == left.filter(id => named.has(id))
   }
 }
 
@@ -144,13 +175,20 @@ fn expect_plans(waiters: [Waiter<Int>], report: Report<Int>, exact_up_to: Size) 
     core = report.cores[at]
     expect plan.cancel == report.cancel.filter(id => core.has(id))
     expect plan.cost == cost_of(waiters, plan.cancel)
-    expect plan.is_exact == (core.size <= exact_up_to)
+    expect plan.is_exact == (cancelable_among(waiters, core).size <= exact_up_to)
     if plan.is_exact {
-      others = all_except(waiters, core)
-      enough = subsets(core).filter(canceled => stuck_after(waiters, others + canceled).is_empty())
-      expect plan.cost == enough.map(canceled => cost_of(waiters, canceled)).min()
+      given = all_except(waiters, core) + unbreakable_ids(report)
+      expect plan.cost == cheapest_of(waiters, given, core)
     }
   }
+}
+
+// Protects each waiter by a chance that's anywhere from slight to near certain.
+fn protect_some(take waiters: List<Waiter<Int>>, seed: Int) -> List<Waiter<Int>> {
+  var rng = random.new(~seed)
+  chance = 0.1 + 0.8 * rng.float()
+  for edit waiter in waiters { waiter.cancelable = not rng.chance(chance) }
+  waiters
 }
 
 // Now and then this makes a condition that's empty, impossible or met from the start.
@@ -201,9 +239,26 @@ test "the rules hold for a fixed set of random snapshots" {
 
 test "the rules hold for any random snapshot" (seed: Int) { expect_rules(random_snapshot(seed, 8)) }
 
+test "the rules hold for a fixed set of snapshots with protected waiters" {
+  for seed in 0..1500 { expect_rules(protect_some(random_snapshot(seed, 8), seed)) }
+}
+
+test "the rules hold for any snapshot with protected waiters" (seed: Int) {
+  expect_rules(protect_some(random_snapshot(seed, 8), seed))
+}
+
+test "a protected waiter's cost is ignored" (seed: Int, cost: Cost) {
+  waiters = protect_some(random_snapshot(seed, 80), seed)
+  repriced =
+    waiters.map(waiter => if waiter.cancelable { waiter } else { Waiter { ..waiter, cost } })
+  expect analyze(repriced) == analyze(waiters)
+}
+
 test "the cancel set and the bystanders are right in snapshots too large to try every set" {
+  is_protecting = each(false, true)
   for seed in 0..100 {
-    waiters = random_snapshot(seed, 80)
+    var waiters = random_snapshot(seed, 80)
+    if is_protecting { waiters = protect_some(waiters, seed) }
     report = analyze(waiters)
     expect_sound_cancel(waiters, report, stuck_after(waiters, []))
     expect_bystanders_explained(waiters, report)
@@ -318,8 +373,30 @@ test "the limit is on each core, and not on the snapshot" {
   }
 }
 
+test "a core of 16 that waits through protected locks is still within the limit" {
+  for waiters in hard_cores(16) {
+    holders = waiters.map(waiter => Waiter { ..waiter, waits: :on(100 + waiter.id) })
+    locks = waiters.map(waiter => Waiter { ..waiter, id: 100 + waiter.id, cancelable: false })
+    expect analyze(holders + locks).cancel_cost == analyze(waiters).cancel_cost
+  }
+}
+
+test "a large core with few cancelable members loses the cheapest set" {
+  for seed in 0..150 {
+    var waiters = random_snapshot(seed, 30)
+    if seed % 2 == 0 { waiters = random_tangle(seed, 10 + seed % 10) }
+    for at, edit waiter in waiters { waiter.cancelable = at < 7 }
+    report = analyze(waiters, exact_up_to: 7)
+    expect_sound_cancel(waiters, report, stuck_after(waiters, []))
+    expect_plans(waiters, report, 7)
+  }
+}
+
 test "the rules hold for small tangles" {
-  for seed in 0..100 { expect_rules(random_tangle(seed, 8)) }
+  for seed in 0..100 {
+    expect_rules(random_tangle(seed, 8))
+    expect_rules(protect_some(random_tangle(seed, 8), seed))
+  }
 }
 
 type Id = Int where 0 <= it < 4
@@ -329,6 +406,19 @@ test "the rules hold for any four conditions" (conditions: [Condition<Id>; 4], c
     id,
     waits: widened(conditions[id]),
     cost: costs[id],
+  }))
+}
+
+test "the rules hold for any four conditions, whoever is protected" (
+  conditions: [Condition<Id>; 4],
+  costs: [Cost; 4],
+  is_cancelable: [Bool; 4],
+) {
+  expect_rules(List.filled_by(4, id => Waiter {
+    id,
+    waits: widened(conditions[id]),
+    cost: costs[id],
+    cancelable: is_cancelable[id],
   }))
 }
 

@@ -85,7 +85,35 @@ fn onion(size: Size) -> Snapshot {
   })
 }
 
-fn check(name: Str, waiters: Snapshot, cores: Int, canceled: Int?) {
+// A quorum of 16, whose members only hear of each other through long chains of protected relays.
+fn relayed_quorum(size: Size) -> Snapshot {
+  last_stage = List.filled_by(16, at => size - 16 + at)
+  List.filled_by(size, id => if id < 16 {
+    Waiter { id, waits: :at_least(8, on_each(last_stage)) }
+  } else {
+    Waiter { id, waits: :on(id - 16), cancelable: false }
+  })
+}
+
+// A quorum of 16, whose members also need the end of a long braid of protected waiters. That starts
+// from two of them, or from any of all 16.
+fn braided_quorum(size: Size, is_any: Bool) -> Snapshot {
+  List.filled_by(size, id => if id < 16 {
+    members = List.filled_by(16, at => at)
+    Waiter { id, waits: :all_of([:at_least(8, on_each(members)), :on(size - 1)]) }
+  } else {
+    before = on_each([id - 1, id - 2, id % 16][..if is_any { 3 } else { 2 }])
+    Waiter { id, waits: if is_any { :any_of(before) } else { :all_of(before) }, cancelable: false }
+  })
+}
+
+// Protects everyone but one waiter in each `period`.
+fn protect(take waiters: Snapshot, period: Int) -> Snapshot {
+  for edit waiter in waiters { waiter.cancelable = waiter.id % period == period - 1 }
+  waiters
+}
+
+fn check(name: Str, waiters: Snapshot, cores: Int, canceled: Int?, unbreakable: Int? = 0) {
   start = Clock.monotonic()
   report = analyze(waiters)
   time = Clock.monotonic() - start
@@ -98,7 +126,12 @@ fn check(name: Str, waiters: Snapshot, cores: Int, canceled: Int?) {
     panic("{name} should cancel {count}")
   }
 
-  if report.free.size + report.cancel.size + report.after_cancel.size != waiters.size {
+  if unbreakable is some(count) and report.plans.sum(plan => plan.unbreakable.size) != count {
+    panic("{name} should have {count} unbreakable groups")
+  }
+
+  moving = report.free.size + report.cancel.size + report.after_cancel.size
+  if moving + report.still_stuck.size != waiters.size {
     panic("{name} should account for every waiter")
   }
 }
@@ -123,4 +156,18 @@ fn main() {
   check("all of three", tangle(size / 10, 3), 1, none)
   check("quorums", quorums(160 * scale), 10 * scale, 80 * scale)
   check("onion", onion(size / 100), size / 100, size / 100)
+
+  check("protected ring", protect(ring(size), size + 1), 1, 0, 1)
+  check("half-protected ring", protect(ring(size), 2), 1, 1)
+  check("half-protected two-way ring", protect(two_way_ring(size), 2), 1, size / 2)
+  check("mostly protected two-way ring", protect(two_way_ring(size), 4), 1, 0, size / 4)
+  check("protected pairs", protect(pairs(size), size + 1), size / 2, 0, size / 2)
+  check("half-protected pairs", protect(pairs(size), 2), size / 2, size / 2 - 1, 1)
+  check("half-protected star", protect(star(size), 2), 1, 0, 1)
+  check("half-protected ladder", protect(ladder(size), 2), 1, 10, 10)
+  check("half-protected two of three", protect(tangle(size / 10, 2), 2), 1, none, none)
+  check("half-protected all of three", protect(tangle(size / 10, 3), 2), 1, none, none)
+  check("relayed quorum", relayed_quorum(size), 1, 8)
+  check("quorum behind a braid", braided_quorum(size, false), 1, 8)
+  check("quorum behind a braid of choices", braided_quorum(size, true), 1, 8)
 }

@@ -69,12 +69,16 @@ proof fn order_runs_out<Id: Key>(waiters: [Waiter<Id>], given: [Id], order: [Id]
 }
 
 // If forcing some gates frees all the rest, then releasing their waiters leaves nobody else stuck.
-pub proof fn freed_are_not_stuck<Id: Key>(waiters: [Waiter<Id>], gates: [Gate], forced: [Size]) {
+pub proof fn freed_are_not_stuck<Id: Key>(
+  waiters: [Waiter<Id>],
+  gates: [Gate],
+  forced: [Size],
+  given: [Id],
+) {
   require is_circuit_of(waiters, gates)
     and frees_all(gates, waiters.size, forced)
     and gates.size <= 1 << 48
-
-  spec given = ids_among(waiters, forced)
+  require every gate in forced { given.has(waiters[gate].id) }
   claim every waiter in waiters {
     given.has(waiter.id) or not is_stuck(waiters, given, waiter.id)
   }

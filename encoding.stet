@@ -299,15 +299,16 @@ pub proof fn shut_gate_is_stuck<Id: Key>(
 proof fn staying_shut_is_stuck<Id: Key>(
   waiters: [Waiter<Id>],
   gates: [Gate],
+  released: [Size],
   group: [Size],
   shut: Size,
   given: [Id],
 ) {
   require is_circuit_of(waiters, gates)
     and shut < waiters.size
-    and stays_shut(gates, [], group, shut)
+    and stays_shut(gates, released, group, shut)
   require every at in 0..waiters.size {
-    if given.has(waiters[at].id) { at != shut and group.has(at) }
+    if given.has(waiters[at].id) { released.has(at) or (at != shut and group.has(at)) }
   }
 
   claim is_stuck(waiters, given, waiters[shut].id)
@@ -315,6 +316,7 @@ proof fn staying_shut_is_stuck<Id: Key>(
   prove every open: List<Size> {
     if is_settled(gates, open)
         and not open.has(shut)
+        and (every forced in released { open.has(forced) })
         and every other in group { other == shut or open.has(other) } {
       is_stuck(waiters, given, waiters[shut].id)
     }
@@ -336,7 +338,7 @@ pub proof fn core_is_stuck<Id: Key>(
   prove every member in core {
     if member < waiters.size { is_stuck(waiters, [], waiters[member].id) }
   } by {
-    staying_shut_is_stuck(waiters, gates, [], member, [])
+    staying_shut_is_stuck(waiters, gates, [], [], member, [])
   }
 }
 
@@ -344,22 +346,24 @@ pub proof fn none_can_be_spared<Id: Key>(
   waiters: [Waiter<Id>],
   gates: [Gate],
   isolated: [Gate],
+  released: [Size],
+  released_ids: [Id],
   victims: [Size],
 ) {
   require is_circuit_of(waiters, gates) and is_looser(isolated, gates)
-  require every victim in victims { stays_shut(isolated, [], victims, victim) }
+  require every victim in victims { stays_shut(isolated, released, victims, victim) }
+  require every at in 0..waiters.size { released_ids.has(waiters[at].id) == released.has(at) }
 
   spec cancel = ids_among(waiters, victims)
-  claim every spared in cancel { is_stuck(waiters, cancel.filter(id => id != spared), spared) }
-
-  prove every spared in cancel { is_stuck(waiters, cancel.filter(id => id != spared), spared) } by {
+  claim every spared in cancel {
+    is_stuck(waiters, released_ids + cancel.filter(id => id != spared), spared)
+  } by {
+    given = released_ids + cancel.filter(id => id != spared)
     prove every victim in victims {
-      if is_waiter(waiters, victim, spared) {
-        is_stuck(waiters, cancel.filter(id => id != spared), spared)
-      }
+      if is_waiter(waiters, victim, spared) { is_stuck(waiters, given, spared) }
     } by {
-      stricter_stays_shut(isolated, gates, victims, victim)
-      staying_shut_is_stuck(waiters, gates, victims, victim, cancel.filter(id => id != spared))
+      stricter_stays_shut(isolated, gates, released, victims, victim)
+      staying_shut_is_stuck(waiters, gates, released, victims, victim, given)
     }
   }
 }

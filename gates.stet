@@ -77,9 +77,15 @@ pub spec fn is_looser_gate(loose: Gate, strict: Gate) -> Bool {
   }
 }
 
-pub proof fn stricter_stays_shut(loose: [Gate], strict: [Gate], group: [Size], gate: Size) {
-  require is_looser(loose, strict) and stays_shut(loose, [], group, gate)
-  claim stays_shut(strict, [], group, gate)
+pub proof fn stricter_stays_shut(
+  loose: [Gate],
+  strict: [Gate],
+  given: [Size],
+  group: [Size],
+  gate: Size,
+) {
+  require is_looser(loose, strict) and stays_shut(loose, given, group, gate)
+  claim stays_shut(strict, given, group, gate)
 }
 
 // Gates that opened by themselves are in every settled set, even of a looser circuit.

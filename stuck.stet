@@ -10,9 +10,13 @@ import ./encoding {
   core_is_stuck, earned_gates_release, ids_among, is_circuit_of, none_can_be_spared,
   shut_gate_is_stuck,
 }
-import ./gates { frees_all, is_earned, is_settled }
+import ./gates { earned_are_freed, frees, frees_all, gates_where, is_earned, is_settled }
 import ./progress { Progress }
-import ./tally { costs_add_up, ids_of_waiters, joined_ids, three_lists_have_everyone }
+import ./protection { every_group_has_a_plan, knot_stays_shut, listed_members, lists_groups_of }
+import ./tally {
+  are_apart, costs_add_up, distinct_are_few, flattened_is_joined, four_lists_have_everyone,
+  ids_of_waiters, joined_ids, joined_once_are_apart, three_lists_have_everyone,
+}
 import ./unbreakable { find_unbreakable }
 import ./victims { choose_victims, total_cost }
 
@@ -222,9 +226,11 @@ pub fn analyze<Id: Key + Copy + Owned>(waiters: [Waiter<Id>], exact_up_to: Size 
   costs = waiters.map(waiter => waiter.cost)
   is_cancelable = waiters.map(waiter => waiter.cancelable)
   unbreakable = find_unbreakable(cores, is_cancelable)
+  proof flattened_is_joined(unbreakable)
   victims =
     choose_victims(cores, unbreakable.flat_map(group => group), is_cancelable, costs, exact_up_to)
   cancel = ids_of(waiters, victims)
+  proof joined_once_are_apart(unbreakable)
   plans = make_plans(waiters, cores.members, unbreakable, victims, costs, exact_up_to)
 
   // These steps carry what's known about gates over to ids. First, each waiter is reported once.
@@ -245,16 +251,44 @@ pub fn analyze<Id: Key + Copy + Owned>(waiters: [Waiter<Id>], exact_up_to: Size 
   }
 
   proof cores_cover_deadlocks(waiters, circuit.gates, cores.members, core_ids)
-  proof freed_are_not_stuck(waiters, circuit.gates, joined(cores.members))
+  proof freed_are_not_stuck(waiters, circuit.gates, joined(cores.members), joined(core_ids))
   prove every trace in traces { not joined(core_ids).has(waiters[trace.waiter].id) }
+
+  // The plans list the unbreakable groups.
+  proof every_group_has_a_plan(waiters, cores.members, unbreakable, plans)
+  proof listed_members(waiters, unbreakable, plans)
 
   // The victims are in the cores, and each is needed.
   prove every victim in victims { joined(cores.members).has(victim) }
   prove every victim in victims { not progress.order.has(victim) }
   proof costs_add_up(waiters, costs, victims)
-  proof none_can_be_spared(waiters, circuit.gates, cores.isolated.gates, victims)
+  proof none_can_be_spared(
+    waiters,
+    circuit.gates,
+    cores.isolated.gates,
+    joined(unbreakable),
+    unbreakable_ids(plans),
+    victims,
+  )
+
+  // They're enough, once the groups are released.
+  spec forced = joined(unbreakable) + victims
+  prove every victim in victims { not joined(unbreakable).has(victim) }
+  prove forced.size <= waiters.size by { distinct_are_few(forced, waiters.size) }
+  prove frees_all(circuit.gates, waiters.size, forced)
+  proof freed_are_not_stuck(waiters, circuit.gates, forced, unbreakable_ids(plans) + cancel)
 
   after_cancel = ids_freed_by(waiters, edit progress, victims)
+  still_stuck = list_still_stuck(waiters, progress)
+
+  // Until then, the groups stay stuck.
+  prove still_stuck.is_empty() == unbreakable.is_empty() by {
+    if unbreakable.size > 0 {
+      knot_stays_shut(circuit.gates, waiters.size, unbreakable[0], victims, progress.order)
+      prove not progress.is_open[unbreakable[0][0]]
+    }
+  }
+
   Report {
     free,
     cores: core_ids,
@@ -262,7 +296,7 @@ pub fn analyze<Id: Key + Copy + Owned>(waiters: [Waiter<Id>], exact_up_to: Size 
     cancel,
     cancel_cost: total_cost(victims, costs),
     after_cancel,
-    still_stuck: list_still_stuck(waiters, progress),
+    still_stuck,
     plans,
   }
 }
@@ -293,9 +327,8 @@ fn ids_freed_by<Id: Key + Copy + Owned>(
 ) -> List<Id> {
   proved require is_circuit_of(waiters, progress.circuit.gates)
     and is_settled(progress.circuit.gates, progress.order)
-  proved require frees_all(progress.circuit.gates, waiters.size, victims)
   proved require every victim in victims {
-    victims.count_of(victim) == 1 and not progress.order.has(victim)
+    victim < waiters.size and victims.count_of(victim) == 1 and not progress.order.has(victim)
   }
 
   proved require every at in 0..progress.order.size {
@@ -303,23 +336,34 @@ fn ids_freed_by<Id: Key + Copy + Owned>(
   }
 
   spec given = ids_among(waiters, old progress.order) + ids_among(waiters, victims)
-  claim is_release_order(waiters, given, result) and is_everyone_once(waiters, given + result)
+  claim is_release_order(waiters, given, result)
+  claim is_everyone_once(
+    waiters,
+    given + result + ids_among(waiters, shut_among(progress, waiters.size)),
+  )
+  claim identical(progress.circuit, old progress.circuit)
+    and is_settled(progress.circuit.gates, progress.order)
+  claim frees(progress.circuit.gates, victims, progress.order)
+  claim every gate in old progress.order + victims { progress.order.has(gate) }
 
   spec before = progress.order
+  proof earned_are_freed(progress.circuit.gates, before, 0)
   first_freed = progress.force(victims)
+  proof earned_are_freed(progress.circuit.gates, progress.order, first_freed)
   prove is_settled(progress.circuit.gates, progress.order)
   spec forced = progress.order[before.size..first_freed]
   spec freed = progress.order[first_freed..]
   prove progress.order == before + forced + freed
   proof progress.lists_open_gates_once()
 
-  // Every waiter's gate has now opened, in just one of those three parts of the order.
+  // Every waiter's gate is in just one of those three parts of the order, or else it's shut.
+  spec shut = shut_among(progress, waiters.size)
   prove every at in 0..waiters.size {
-    before.count_of(at) + forced.count_of(at) + freed.count_of(at) == 1
+    before.count_of(at) + forced.count_of(at) + freed.count_of(at) + shut.count_of(at) == 1
   }
 
   prove every at in 0..waiters.size { forced.has(at) == victims.has(at) }
-  proof three_lists_have_everyone(waiters, before, victims, freed)
+  proof four_lists_have_everyone(waiters, before, victims, freed, shut)
 
   proof earned_gates_release(waiters, progress.circuit.gates, progress.order, first_freed, given)
   ids_of(waiters, progress.order[first_freed..])
@@ -329,8 +373,15 @@ fn list_still_stuck<Id: Key + Copy + Owned>(
   waiters: [Waiter<Id>],
   progress: Progress,
 ) -> List<StillStuck<Id>> {
+  proved require progress.circuit.waiter_count == waiters.size
+  claim result.map(left => left.id) == ids_among(waiters, shut_among(progress, waiters.size))
+  claim result.is_empty() == every at in 0..waiters.size { progress.is_open[at] }
+
   var still_stuck = List<StillStuck<Id>>()
   for at, waiter in waiters {
+    invariant still_stuck.map(left => left.id) == ids_among(waiters, shut_among(progress, at))
+    invariant still_stuck.is_empty() == every earlier in 0..at { progress.is_open[earlier] }
+
     if progress.is_open[at] { continue }
     still_stuck.push(StillStuck {
       id: waiter.id,
@@ -341,6 +392,19 @@ fn list_still_stuck<Id: Key + Copy + Owned>(
   still_stuck
 }
 
+// The shut gates among the first so many.
+spec fn shut_among(progress: Progress, count: Size) -> [Size] {
+  claim every gate: Size {
+    result.count_of(gate) == Int(gate < count and not progress.order.has(gate))
+  }
+
+  decreases count
+
+  if count == 0 { return [] }
+  earlier = shut_among(progress, count - 1)
+  if progress.order.has(count - 1) { earlier } else { earlier + [count - 1] }
+}
+
 fn make_plans<Id: Key + Copy + Owned>(
   waiters: [Waiter<Id>],
   cores: [List<Size>],
@@ -349,11 +413,24 @@ fn make_plans<Id: Key + Copy + Owned>(
   costs: [Cost],
   exact_up_to: Size,
 ) -> List<Plan<Id>> {
+  proved require are_apart(unbreakable)
+  claim result.size == cores.size and every at, core in cores {
+    lists_groups_of(waiters, core, unbreakable, result[at].unbreakable)
+  }
+
   var is_victim = List.filled(waiters.size, false)
   for victim in victims { is_victim[victim] = true }
 
   var groups_starting_at = Map<Size, List<Id>>()
-  for group in unbreakable { groups_starting_at[group[0]] = ids_of(waiters, group) }
+  for at, group in unbreakable {
+    invariant every first, ids in groups_starting_at {
+      any done in unbreakable { done.first() == first and ids == ids_among(waiters, done) }
+    }
+
+    invariant every done in unbreakable[..at] { done.size > 0 and groups_starting_at.has(done[0]) }
+
+    groups_starting_at[group[0]] = ids_of(waiters, group)
+  }
 
   cores.map(core => {
     share = core.filter(member => is_victim[member])
@@ -465,7 +542,12 @@ pub spec fn joined<T: Key>(groups: [List<T>]) -> [T] {
 
 // The members of all the unbreakable groups.
 pub spec fn unbreakable_ids<Id: Key>(plans: [Plan<Id>]) -> [Id] {
-  joined(plans.map(plan => joined(plan.unbreakable)))
+  claim every id: Id {
+    result.has(id) == any plan in plans { joined(plan.unbreakable).has(id) }
+  }
+
+  last = plans.last() else return []
+  unbreakable_ids(plans[..plans.size - 1]) + joined(last.unbreakable)
 }
 
 // The list has each waiter's id once, and nothing else.

@@ -9,6 +9,27 @@ pub proof fn joined_counts(groups: [List<Size>]) {
   }
 }
 
+pub proof fn flattened_is_joined(groups: [List<Size>]) {
+  claim groups.flat_map(group => group) == joined(groups)
+}
+
+// No two of the groups share a member.
+pub spec fn are_apart(groups: [List<Size>]) -> Bool {
+  every first in groups {
+    every second in groups {
+      if any member in first { second.has(member) } { first == second }
+    }
+  }
+}
+
+pub proof fn joined_once_are_apart(groups: [List<Size>]) {
+  require every gate in joined(groups) { joined(groups).count_of(gate) <= 1 }
+  claim are_apart(groups)
+  decreases groups.size
+
+  if groups.size > 0 { joined_once_are_apart(groups[..groups.size - 1]) }
+}
+
 pub proof fn distinct_are_few(gates: [Size], count: Size) {
   require every gate in gates { gate < count and gates.count_of(gate) <= 1 }
   claim gates.size <= count
@@ -72,6 +93,25 @@ pub proof fn three_lists_have_everyone<Id: Key>(
     id_count(waiters, second, at)
     id_count(waiters, third, at)
   }
+}
+
+pub proof fn four_lists_have_everyone<Id: Key>(
+  waiters: [Waiter<Id>],
+  first: [Size],
+  second: [Size],
+  third: [Size],
+  fourth: [Size],
+) {
+  require has_unique_ids(waiters)
+  require every at in 0..waiters.size {
+    first.count_of(at) + second.count_of(at) + third.count_of(at) + fourth.count_of(at) == 1
+  }
+
+  spec ids = ids_among(waiters, first) + ids_among(waiters, second) + ids_among(waiters, third)
+  claim is_everyone_once(waiters, ids + ids_among(waiters, fourth))
+
+  ids_of_both(waiters, first, second)
+  three_lists_have_everyone(waiters, first + second, third, fourth)
 }
 
 proof fn cost_of_one_more<Id: Key>(waiters: [Waiter<Id>], ids: [Id], at: Size) {

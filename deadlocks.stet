@@ -259,11 +259,11 @@ proof fn closed_has_blockers<Id: Key>(
   }
 }
 
-spec fn gates_of<Id: Key>(waiters: [Waiter<Id>], group: [Id]) -> [Size] {
+pub spec fn gates_of<Id: Key>(waiters: [Waiter<Id>], group: [Id]) -> [Size] {
   gates_where(waiters.size, gate => gate < waiters.size and group.has(waiters[gate].id))
 }
 
-proof fn deadlock_is_knot<Id: Key>(
+pub proof fn deadlock_is_knot<Id: Key>(
   waiters: [Waiter<Id>],
   meanings: [Condition<Id>],
   gates: [Gate],

@@ -2,12 +2,15 @@
 // is compiled.
 
 import ./circuit { Gate }
-import ./encoding { ids_among }
-import ./gates { frees, is_knot, leaves_knot }
-import ./knots { covers_knots }
-import ./stuck { Plan, Waiter, has_unique_ids, joined, unbreakable_ids }
+import ./deadlocks { deadlock_is_knot, freed_are_not_stuck, gates_of, knot_is_deadlock }
+import ./encoding { encodes, ids_among, is_circuit_of, shut_gate_is_stuck }
+import ./gates { frees_all, is_knot, leaves_knot }
+import ./stuck {
+  Condition, Plan, Waiter, cancelable_ids, has_no_overlap, has_unique_ids, is_in_a_group,
+  is_protected_deadlock, is_stuck, joined, unbreakable_ids,
+}
 import ./tally { are_apart }
-import ./unbreakable { are_largest_protected }
+import ./unbreakable { are_largest_protected, is_protected_knot }
 
 // The list has the ids of just those groups that start in this core.
 pub spec fn lists_groups_of<Id: Key>(
@@ -84,15 +87,114 @@ pub proof fn listed_members<Id: Key>(
   }
 }
 
-// Nothing opens a deadlock's gates unless one of its own is forced.
-pub proof fn knot_stays_shut(
+// The groups are the unbreakable ones of this snapshot.
+spec fn are_groups_of<Id: Key>(
+  waiters: [Waiter<Id>],
   gates: [Gate],
-  waiter_count: Size,
-  knot: [Size],
-  forced: [Size],
-  opened: [Size],
+  is_cancelable: [Bool],
+  groups: [List<Size>],
+) -> Bool {
+  is_circuit_of(waiters, gates)
+    and gates.size <= 1 << 48
+    and is_cancelable.size == waiters.size
+    and (every at, waiter in waiters { is_cancelable[at] == waiter.cancelable })
+    and are_largest_protected(gates, is_cancelable, groups)
+}
+
+pub proof fn groups_are_protected_deadlocks<Id: Key>(
+  waiters: [Waiter<Id>],
+  gates: [Gate],
+  is_cancelable: [Bool],
+  groups: [List<Size>],
+  plans: [Plan<Id>],
 ) {
-  require is_knot(gates, waiter_count, knot) and frees(gates, forced, opened)
-  require every gate in forced { gate < waiter_count and not knot.has(gate) }
-  claim every member in knot { not opened.has(member) }
+  require are_groups_of(waiters, gates, is_cancelable, groups)
+    and lists_groups(waiters, groups, plans)
+  claim every plan in plans {
+    every ids in plan.unbreakable { is_protected_deadlock(waiters, ids) }
+  }
+
+  prove every group in groups { is_protected_deadlock(waiters, ids_among(waiters, group)) } by {
+    knot_is_deadlock(waiters, gates, group)
+  }
+}
+
+pub proof fn groups_cover_protected_deadlocks<Id: Key>(
+  waiters: [Waiter<Id>],
+  gates: [Gate],
+  is_cancelable: [Bool],
+  groups: [List<Size>],
+  plans: [Plan<Id>],
+) {
+  require are_groups_of(waiters, gates, is_cancelable, groups)
+    and lists_groups(waiters, groups, plans)
+  claim every deadlock: List<Id> {
+    if is_protected_deadlock(waiters, deadlock) { is_in_a_group(plans, deadlock) }
+  } by {
+    members = gates_of(waiters, deadlock)
+    prove every meanings: List<Condition<Id>> {
+      if encodes(waiters, meanings, gates) { is_knot(gates, waiters.size, members) }
+    } by {
+      deadlock_is_knot(waiters, meanings, gates, deadlock)
+    }
+
+    prove is_protected_knot(gates, is_cancelable, members)
+    prove every group in groups {
+      if every member in members { group.has(member) } { is_in_a_group(plans, deadlock) }
+    } by {
+      prove every id in deadlock { ids_among(waiters, group).has(id) }
+    }
+  }
+}
+
+pub proof fn groups_do_not_overlap<Id: Key>(
+  waiters: [Waiter<Id>],
+  groups: [List<Size>],
+  plans: [Plan<Id>],
+) {
+  require has_unique_ids(waiters) and are_apart(groups) and lists_groups(waiters, groups, plans)
+  claim has_no_overlap(plans)
+
+  prove every first in groups {
+    every second in groups {
+      if any id in ids_among(waiters, first) { ids_among(waiters, second).has(id) } {
+        first == second
+      }
+    }
+  }
+}
+
+// A group's members stay stuck whoever is canceled, and with no group the victims free everyone.
+pub proof fn person_is_needed<Id: Key>(
+  waiters: [Waiter<Id>],
+  gates: [Gate],
+  is_cancelable: [Bool],
+  groups: [List<Size>],
+  victims: [Size],
+) {
+  require are_groups_of(waiters, gates, is_cancelable, groups)
+  require frees_all(gates, waiters.size, joined(groups) + victims)
+    and every victim in victims { is_cancelable[victim] }
+
+  claim groups.is_empty() == frees_all(gates, waiters.size, victims)
+
+  spec given = cancelable_ids(waiters)
+  claim (groups.size > 0) == any waiter in waiters {
+    not waiter.cancelable and is_stuck(waiters, given, waiter.id)
+  }
+
+  prove every at, waiter in waiters { given.has(waiter.id) == is_cancelable[at] }
+  group = groups.first() else {
+    freed_are_not_stuck(waiters, gates, victims, given)
+    return
+  }
+
+  prove is_protected_knot(gates, is_cancelable, group) and group.has(group[0])
+  prove every open: List<Size> {
+    if leaves_knot(gates, waiters.size, open, group) {
+      is_stuck(waiters, given, waiters[group[0]].id)
+    }
+  } by {
+    shut_gate_is_stuck(waiters, gates, open, given, group[0])
+  }
 }

@@ -12,12 +12,15 @@ import ./encoding {
 }
 import ./gates { earned_are_freed, frees, frees_all, gates_where, is_earned, is_settled }
 import ./progress { Progress }
-import ./protection { every_group_has_a_plan, knot_stays_shut, listed_members, lists_groups_of }
+import ./protection {
+  every_group_has_a_plan, groups_are_protected_deadlocks, groups_cover_protected_deadlocks,
+  groups_do_not_overlap, listed_members, lists_groups_of, person_is_needed,
+}
 import ./tally {
   are_apart, costs_add_up, distinct_are_few, flattened_is_joined, four_lists_have_everyone,
   ids_of_waiters, joined_ids, joined_once_are_apart, three_lists_have_everyone,
 }
-import ./unbreakable { find_unbreakable }
+import ./unbreakable { are_largest_protected, find_unbreakable }
 import ./victims { choose_victims, total_cost }
 
 // What a waiter needs before it can proceed. Conditions nest to any depth.
@@ -172,12 +175,49 @@ pub fn analyze<Id: Key + Copy + Owned>(waiters: [Waiter<Id>], exact_up_to: Size 
     }
   }
 
+  // A protected waiter is never canceled.
+  claim if succeeds {
+    every waiter in waiters { waiter.cancelable or not result.cancel.has(waiter.id) }
+  }
+
+  // A person is called for exactly when canceling every cancelable waiter would leave someone
+  // stuck.
+  claim if succeeds {
+    (any plan in result.plans { not plan.unbreakable.is_empty() }) == any waiter in waiters {
+      not waiter.cancelable and is_stuck(waiters, cancelable_ids(waiters), waiter.id)
+    }
+  }
+
+  // Each unbreakable group is a deadlock of protected waiters.
+  claim if succeeds {
+    every plan in result.plans {
+      every group in plan.unbreakable { is_protected_deadlock(waiters, group) }
+    }
+  }
+
+  // Each such deadlock is inside a group, and no two groups overlap. So they're the largest ones.
+  claim if succeeds {
+    every deadlock: List<Id> {
+      if is_protected_deadlock(waiters, deadlock) { is_in_a_group(result.plans, deadlock) }
+    }
+  }
+
+  claim if succeeds { has_no_overlap(result.plans) }
+
   // Every waiter is free, is canceled, proceeds after that or is still stuck.
   claim if succeeds {
     is_everyone_once(
       waiters,
       result.free + result.cancel + result.after_cancel + result.still_stuck.map(left => left.id),
     ) and is_release_order(waiters, result.free + result.cancel, result.after_cancel)
+  }
+
+  // No order after the canceling includes anyone who is still stuck, or anyone said to block them.
+  claim if succeeds {
+    every left in result.still_stuck {
+      is_stuck(waiters, result.free + result.cancel, left.id)
+        and every id in left.blocked_by { is_stuck(waiters, result.free + result.cancel, id) }
+    }
   }
 
   // Canceling the proposed set frees everyone else, once the unbreakable groups are released too.
@@ -257,6 +297,10 @@ pub fn analyze<Id: Key + Copy + Owned>(waiters: [Waiter<Id>], exact_up_to: Size 
   // The plans list the unbreakable groups.
   proof every_group_has_a_plan(waiters, cores.members, unbreakable, plans)
   proof listed_members(waiters, unbreakable, plans)
+  prove are_largest_protected(circuit.gates, is_cancelable, unbreakable)
+  proof groups_are_protected_deadlocks(waiters, circuit.gates, is_cancelable, unbreakable, plans)
+  proof groups_cover_protected_deadlocks(waiters, circuit.gates, is_cancelable, unbreakable, plans)
+  proof groups_do_not_overlap(waiters, unbreakable, plans)
 
   // The victims are in the cores, and each is needed.
   prove every victim in victims { joined(cores.members).has(victim) }
@@ -277,18 +321,9 @@ pub fn analyze<Id: Key + Copy + Owned>(waiters: [Waiter<Id>], exact_up_to: Size 
   prove forced.size <= waiters.size by { distinct_are_few(forced, waiters.size) }
   prove frees_all(circuit.gates, waiters.size, forced)
   proof freed_are_not_stuck(waiters, circuit.gates, forced, unbreakable_ids(plans) + cancel)
+  proof person_is_needed(waiters, circuit.gates, is_cancelable, unbreakable, victims)
 
-  after_cancel = ids_freed_by(waiters, edit progress, victims)
-  still_stuck = list_still_stuck(waiters, progress)
-
-  // Until then, the groups stay stuck.
-  prove still_stuck.is_empty() == unbreakable.is_empty() by {
-    if unbreakable.size > 0 {
-      knot_stays_shut(circuit.gates, waiters.size, unbreakable[0], victims, progress.order)
-      prove not progress.is_open[unbreakable[0][0]]
-    }
-  }
-
+  (after_cancel, still_stuck) = cancel_all(waiters, edit progress, victims)
   Report {
     free,
     cores: core_ids,
@@ -319,13 +354,14 @@ fn free_ids<Id: Key + Copy + Owned>(waiters: [Waiter<Id>], progress: Progress) -
   ids_of(waiters, progress.order)
 }
 
-// Cancels the victims, and returns everyone who can then proceed, in order.
-fn ids_freed_by<Id: Key + Copy + Owned>(
+// Cancels the victims, and returns everyone who can then proceed, in order, and everyone who can't.
+fn cancel_all<Id: Key + Copy + Owned>(
   waiters: [Waiter<Id>],
   edit progress: Progress,
   victims: [Size],
-) -> List<Id> {
-  proved require is_circuit_of(waiters, progress.circuit.gates)
+) -> (List<Id>, List<StillStuck<Id>>) {
+  proved require progress.circuit.waiter_count == waiters.size
+    and is_circuit_of(waiters, progress.circuit.gates)
     and is_settled(progress.circuit.gates, progress.order)
   proved require every victim in victims {
     victim < waiters.size and victims.count_of(victim) == 1 and not progress.order.has(victim)
@@ -336,15 +372,13 @@ fn ids_freed_by<Id: Key + Copy + Owned>(
   }
 
   spec given = ids_among(waiters, old progress.order) + ids_among(waiters, victims)
-  claim is_release_order(waiters, given, result)
-  claim is_everyone_once(
-    waiters,
-    given + result + ids_among(waiters, shut_among(progress, waiters.size)),
-  )
-  claim identical(progress.circuit, old progress.circuit)
-    and is_settled(progress.circuit.gates, progress.order)
-  claim frees(progress.circuit.gates, victims, progress.order)
-  claim every gate in old progress.order + victims { progress.order.has(gate) }
+  claim is_release_order(waiters, given, result.0)
+    and is_everyone_once(waiters, given + result.0 + result.1.map(left => left.id))
+  claim result.1.is_empty() == frees_all((old progress).circuit.gates, waiters.size, victims)
+  claim every left in result.1 {
+    is_stuck(waiters, given, left.id)
+      and every id in left.blocked_by { is_stuck(waiters, given, id) }
+  }
 
   spec before = progress.order
   proof earned_are_freed(progress.circuit.gates, before, 0)
@@ -366,7 +400,14 @@ fn ids_freed_by<Id: Key + Copy + Owned>(
   proof four_lists_have_everyone(waiters, before, victims, freed, shut)
 
   proof earned_gates_release(waiters, progress.circuit.gates, progress.order, first_freed, given)
-  ids_of(waiters, progress.order[first_freed..])
+  prove frees(progress.circuit.gates, victims, progress.order)
+  prove every at in 0..waiters.size {
+    if not progress.order.has(at) { is_stuck(waiters, given, waiters[at].id) }
+  } by {
+    shut_gate_is_stuck(waiters, progress.circuit.gates, progress.order, given, at)
+  }
+
+  (ids_of(waiters, progress.order[first_freed..]), list_still_stuck(waiters, progress))
 }
 
 fn list_still_stuck<Id: Key + Copy + Owned>(
@@ -376,11 +417,13 @@ fn list_still_stuck<Id: Key + Copy + Owned>(
   proved require progress.circuit.waiter_count == waiters.size
   claim result.map(left => left.id) == ids_among(waiters, shut_among(progress, waiters.size))
   claim result.is_empty() == every at in 0..waiters.size { progress.is_open[at] }
+  claim every left in result { names_only_shut(waiters, progress, left) }
 
   var still_stuck = List<StillStuck<Id>>()
   for at, waiter in waiters {
     invariant still_stuck.map(left => left.id) == ids_among(waiters, shut_among(progress, at))
     invariant still_stuck.is_empty() == every earlier in 0..at { progress.is_open[earlier] }
+    invariant every left in still_stuck { names_only_shut(waiters, progress, left) }
 
     if progress.is_open[at] { continue }
     still_stuck.push(StillStuck {
@@ -390,6 +433,19 @@ fn list_still_stuck<Id: Key + Copy + Owned>(
   }
 
   still_stuck
+}
+
+spec fn names_only_shut<Id: Key>(
+  waiters: [Waiter<Id>],
+  progress: Progress,
+  left: StillStuck<Id>,
+) -> Bool {
+  is_shut(waiters, progress, left.id)
+    and every id in left.blocked_by { is_shut(waiters, progress, id) }
+}
+
+spec fn is_shut<Id: Key>(waiters: [Waiter<Id>], progress: Progress, id: Id) -> Bool {
+  any at in 0..waiters.size { waiters[at].id == id and not progress.order.has(at) }
 }
 
 // The shut gates among the first so many.
@@ -538,6 +594,37 @@ pub spec fn joined<T: Key>(groups: [List<T>]) -> [T] {
 
   last = groups.last() else return []
   joined(groups[..groups.size - 1]) + last
+}
+
+pub spec fn cancelable_ids<Id: Key>(waiters: [Waiter<Id>]) -> [Id] {
+  waiters.filter(waiter => waiter.cancelable).map(waiter => waiter.id)
+}
+
+pub spec fn is_protected_deadlock<Id: Key>(waiters: [Waiter<Id>], group: [Id]) -> Bool {
+  is_deadlock(waiters, group)
+    and every waiter in waiters { not (waiter.cancelable and group.has(waiter.id)) }
+}
+
+// These are all in one unbreakable group.
+pub spec fn is_in_a_group<Id: Key>(plans: [Plan<Id>], ids: [Id]) -> Bool {
+  any plan in plans {
+    any group in plan.unbreakable {
+      every id in ids { group.has(id) }
+    }
+  }
+}
+
+// Unbreakable groups that share a member are the same group.
+pub spec fn has_no_overlap<Id: Key>(plans: [Plan<Id>]) -> Bool {
+  every plan in plans {
+    every other_plan in plans {
+      every group in plan.unbreakable {
+        every other in other_plan.unbreakable {
+          if any id in group { other.has(id) } { group == other }
+        }
+      }
+    }
+  }
 }
 
 // The members of all the unbreakable groups.

@@ -16,6 +16,7 @@ import ./protection {
   every_group_has_a_plan, groups_are_protected_deadlocks, groups_cover_protected_deadlocks,
   groups_do_not_overlap, listed_members, lists_groups_of, person_is_needed,
 }
+import ./shares { has_share_of, plan_costs_add_up, plans_fit_cores }
 import ./tally {
   are_apart, costs_add_up, distinct_are_few, flattened_is_joined, four_lists_have_everyone,
   ids_of_waiters, joined_ids, joined_once_are_apart, three_lists_have_everyone,
@@ -251,6 +252,15 @@ pub fn analyze<Id: Key + Copy + Owned>(waiters: [Waiter<Id>], exact_up_to: Size 
 
   claim if succeeds { result.cancel_cost == cost_of(waiters, result.cancel) }
 
+  // Each core has a plan at the same position, and their costs add up.
+  claim if succeeds {
+    result.plans.size == result.cores.size and every at, core in result.cores {
+      is_plan_for(waiters, core, result.cancel, exact_up_to, result.plans[at])
+    }
+  }
+
+  claim if succeeds { result.plans.sum(plan => plan.cost) == result.cancel_cost }
+
   circuit = compile(waiters)
   var progress = Progress(circuit)
   free = free_ids(waiters, progress)
@@ -306,6 +316,8 @@ pub fn analyze<Id: Key + Copy + Owned>(waiters: [Waiter<Id>], exact_up_to: Size 
   prove every victim in victims { joined(cores.members).has(victim) }
   prove every victim in victims { not progress.order.has(victim) }
   proof costs_add_up(waiters, costs, victims)
+  proof plans_fit_cores(waiters, costs, cores.members, unbreakable, victims, exact_up_to, plans)
+  proof plan_costs_add_up(waiters, costs, cores.members, victims, exact_up_to, plans)
   proof none_can_be_spared(
     waiters,
     circuit.gates,
@@ -471,11 +483,20 @@ fn make_plans<Id: Key + Copy + Owned>(
 ) -> List<Plan<Id>> {
   proved require are_apart(unbreakable)
   claim result.size == cores.size and every at, core in cores {
+    has_share_of(waiters, costs, core, victims, exact_up_to, result[at])
+  }
+
+  claim result.size == cores.size and every at, core in cores {
     lists_groups_of(waiters, core, unbreakable, result[at].unbreakable)
   }
 
   var is_victim = List.filled(waiters.size, false)
-  for victim in victims { is_victim[victim] = true }
+  for at, victim in victims {
+    invariant is_victim.size == waiters.size
+      and every waiter in 0..waiters.size { is_victim[waiter] == victims[..at].has(waiter) }
+
+    is_victim[victim] = true
+  }
 
   var groups_starting_at = Map<Size, List<Id>>()
   for at, group in unbreakable {
@@ -603,6 +624,22 @@ pub spec fn cancelable_ids<Id: Key>(waiters: [Waiter<Id>]) -> [Id] {
 pub spec fn is_protected_deadlock<Id: Key>(waiters: [Waiter<Id>], group: [Id]) -> Bool {
   is_deadlock(waiters, group)
     and every waiter in waiters { not (waiter.cancelable and group.has(waiter.id)) }
+}
+
+// The plan has the core's share of the whole cancel set, and only groups that lie within the core.
+pub spec fn is_plan_for<Id: Key>(
+  waiters: [Waiter<Id>],
+  core: [Id],
+  cancel: [Id],
+  exact_up_to: Size,
+  plan: Plan<Id>,
+) -> Bool {
+  plan.cancel == core.filter(id => cancel.has(id))
+    and plan.cost == cost_of(waiters, plan.cancel)
+    and plan.is_exact == (core.count(id => cancelable_ids(waiters).has(id)) <= exact_up_to)
+    and every group in plan.unbreakable {
+      every id in group { core.has(id) }
+    }
 }
 
 // These are all in one unbreakable group.

@@ -79,12 +79,7 @@ pub proof fn listed_members<Id: Key>(
     prove every group in groups { ids_among(waiters, group).has(id) == group.has(at) }
   }
 
-  claim groups.is_empty() == every plan in plans { plan.unbreakable.is_empty() } by {
-    if groups.size > 0 { prove groups.has(groups[0]) }
-    prove every plan in plans {
-      if plan.unbreakable.size > 0 { plan.unbreakable.has(plan.unbreakable[0]) }
-    }
-  }
+  claim groups.is_empty() == every plan in plans { plan.unbreakable.is_empty() }
 }
 
 // The groups are the unbreakable ones of this snapshot.
@@ -138,7 +133,6 @@ pub proof fn groups_cover_protected_deadlocks<Id: Key>(
       deadlock_is_knot(waiters, meanings, gates, deadlock)
     }
 
-    prove is_protected_knot(gates, is_cancelable, members)
     prove every group in groups {
       if every member in members { group.has(member) } { is_in_a_group(plans, deadlock) }
     } by {
@@ -154,14 +148,6 @@ pub proof fn groups_do_not_overlap<Id: Key>(
 ) {
   require has_unique_ids(waiters) and are_apart(groups) and lists_groups(waiters, groups, plans)
   claim has_no_overlap(plans)
-
-  prove every first in groups {
-    every second in groups {
-      if any id in ids_among(waiters, first) { ids_among(waiters, second).has(id) } {
-        first == second
-      }
-    }
-  }
 }
 
 // A group's members stay stuck whoever is canceled, and with no group the victims free everyone.

@@ -433,10 +433,6 @@ fn list_still_stuck<Id: Key + Copy + Owned>(
 
   var still_stuck = List<StillStuck<Id>>()
   for at, waiter in waiters {
-    invariant still_stuck.map(left => left.id) == ids_among(waiters, shut_among(progress, at))
-    invariant still_stuck.is_empty() == every earlier in 0..at { progress.is_open[earlier] }
-    invariant every left in still_stuck { names_only_shut(waiters, progress, left) }
-
     if progress.is_open[at] { continue }
     still_stuck.push(StillStuck {
       id: waiter.id,

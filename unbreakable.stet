@@ -19,15 +19,7 @@ pub fn find_unbreakable(cores: Cores, is_cancelable: [Bool]) -> List<List<Size>>
   claim every waiter in 0..waiter_count { joined(result).count_of(waiter) <= 1 }
   claim frees_all(gates, waiter_count, joined(result) + cancelable_gates(is_cancelable))
 
-  if cores.members.all(core => core.all(member => is_cancelable[member])) {
-    prove every group: List<Size> { not is_protected_knot(gates, is_cancelable, group) } by {
-      if is_protected_knot(gates, is_cancelable, group) {
-        prove any core in cores.members { core.has(group[0]) }
-      }
-    }
-
-    return []
-  }
+  if cores.members.all(core => core.all(member => is_cancelable[member])) { return [] }
 
   released = release_cancelable(cores.isolated, is_cancelable)
   groups = find_cores(Progress(released)).members
@@ -48,8 +40,6 @@ fn release_cancelable(circuit: Circuit, is_cancelable: [Bool]) -> Circuit {
 
   var gates = circuit.gates
   for waiter in 0..circuit.waiter_count {
-    invariant is_released(gates, circuit.gates, is_cancelable[..waiter])
-
     if is_cancelable[waiter] { gates[waiter].need = 0 }
   }
 
@@ -107,7 +97,6 @@ proof fn released_keeps_protected_knots(
   claim is_knot(released, is_cancelable.size, group)
     == is_protected_knot(gates, is_cancelable, group)
 
-  released_settles(released, gates, is_cancelable)
   if not every member in group { member < is_cancelable.size } { return }
 
   prove every open: List<Size> {

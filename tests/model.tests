@@ -247,6 +247,13 @@ test "the rules hold for any snapshot with protected waiters" (seed: Int) {
   expect_rules(protect_some(random_snapshot(seed, 8), seed))
 }
 
+test "protection doesn't change who is free, in a core or a bystander" (seed: Int) {
+  waiters = random_snapshot(seed, 80)
+  (plain, protected) = (analyze(waiters), analyze(protect_some(waiters, seed)))
+  expect protected.free == plain.free and protected.cores == plain.cores
+  expect protected.bystanders == plain.bystanders
+}
+
 test "a protected waiter's cost is ignored" (seed: Int, cost: Cost) {
   waiters = protect_some(random_snapshot(seed, 80), seed)
   repriced =

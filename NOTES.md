@@ -1,7 +1,8 @@
 # Notes
 
 ## Open questions about the spec
-None.
+- **Which gives way when protection makes a snapshot slow?** The ticket asks for the cheapest set however many protected members a core has, and also that protecting many shouldn't make a large snapshot much slower. Both hold for locks, chains and the like, but not for a large protected mesh of mixed conditions, where the exact search can take 40 s at 100,000 waiters. Here the exact answer wins. The alternative is to give up past some amount of work, and say that the plan isn't exact.
+- **Is it acceptable that unbreakable groups share the cores' slow shape?** Groups that only come apart one at a time take quadratic time, as such cores do, even where the snapshot was quick with nobody protected. Here README.md names that shape. The alternative is a faster search for both, with new proofs.
 
 ## Rules that must always hold
 1. Everyone who is called free comes in an order in which each one's condition is met by those before it.

@@ -1,5 +1,5 @@
 # stuck
-A Stet package that finds true deadlock among waiters that wait for all, any or some number of others. A circle of waiting isn't always a deadlock, because someone in it may have another way out. Give it a snapshot, and it tells you who can proceed, which groups are the cause, who is merely caught behind them, and whom to cancel.
+A Stet package that finds true deadlock among waiters that wait for all, any or some number of others. A circle of waiting isn't always a deadlock, because someone in it may have another way out. Give it a snapshot, and it tells you who can proceed, which groups are the cause, who is merely caught behind them, whom to cancel, and which deadlocks need a person.
 
 Add it to your project, where DIR is this folder:
 
@@ -28,8 +28,37 @@ fn main() {
 
 demo/main.stet is a longer example.
 
+## Waiters that can't be canceled
+A waiter with `cancelable: false` is *protected*. It's never canceled, and its cost is ignored. A deadlock that's made only of protected waiters needs a person, and the largest such deadlocks are the *unbreakable groups*. There is one exactly when `still_stuck` isn't empty, and the plans say who is in it:
+
+```stet
+import local/stuck { Waiter, analyze }
+
+fn main() {
+  report = analyze<Text>([
+    Waiter { id: "commit", waits: :on("disk"), cancelable: false },
+    Waiter { id: "disk", waits: :on("commit"), cancelable: false },
+    Waiter { id: "reader", waits: :on("disk") },
+    Waiter { id: "job", waits: :on("lock"), cost: 5 },
+    Waiter { id: "lock", waits: :on("job"), cancelable: false },
+  ])
+
+  Console.print(report.cancel.join(", "))        // job
+  Console.print(report.after_cancel.join(", "))  // lock
+  if not report.still_stuck.is_empty() {
+    for plan in report.plans {
+      for group in plan.unbreakable {
+        Console.print("Call a person for {group.join(", ")}")  // Call a person for commit, disk
+      }
+    }
+  }
+}
+```
+
+`cancel` supposes that a person releases every member of those groups. So it breaks each deadlock that includes none of them, even if that frees nobody yet, and leaves alone whoever is only caught behind them, as the reader is here.
+
 ## The snapshot
-A `Waiter` has an `id`, the condition that it `waits` for, and the `cost` of canceling it, which is 1 unless you give another Int of 0 or more. An id can be a Text, an Int or any other type that a Map can have as a key. Conditions nest to any depth.
+A `Waiter` has an `id`, the condition that it `waits` for, the `cost` of canceling it, which is 1 unless you give another Int of 0 or more, and whether it's `cancelable`, which it is unless you say otherwise. An id can be a Text, an Int or any other type that a Map can have as a key. Conditions nest to any depth.
 
 | Condition | It's met |
 |-|-|
@@ -48,16 +77,21 @@ A `Waiter` has an `id`, the condition that it `waits` for, and the `cost` of can
 | `cores` | The causes. A core's members wait on each other, and would all stay stuck even if everyone outside it were released. It's empty when nobody is stuck. |
 | `bystanders` | The rest of the stuck. Each has its `id`, the stuck waiters that it's `blocked_by`, and the position in `cores` of its `nearest_core`. |
 | `cancel`, `cancel_cost` | Whom to cancel, and their total cost. A canceled waiter counts as released for those who wait on it. |
-| `after_cancel` | The other stuck waiters, in an order in which they can then proceed. |
+| `after_cancel` | Those who can proceed after just the canceling, in an order in which they can. |
+| `still_stuck` | Everyone who is left. Each has its `id`, and the waiters that it's still `blocked_by`. |
+| `plans` | A plan for each core, at the same position. Each has the core's share of `cancel`, its `cost`, whether it `is_exact`, and the core's `unbreakable` groups. |
 
-In a core of up to 16 waiters, it cancels the cheapest set that there is. `analyze(waiters, exact_up_to: 24)` raises that limit, and each step can double the time. A larger core gets a heuristic's answer, which has no bound on its cost. On random tangles of 24 waiters, it averaged 3% over the cheapest. On 27,000 random job graphs in which up to four jobs have a mistaken wait, it cost more than canceling those jobs in 1%, and at worst 9 times as much.
+In a core with up to 16 cancelable members, it cancels the cheapest set that there is, and the plan `is_exact`. `analyze(waiters, exact_up_to: 24)` raises that limit, and each step can double the time. A core with more gets a heuristic's answer, which has no bound on its cost. On random tangles of 24 waiters, it averaged 3% over the cheapest. On 27,000 random job graphs in which up to four jobs have a mistaken wait, it cost more than canceling those jobs in 1%, and at worst 9 times as much.
 
 ## Speed
-A million waiters in a chain, a ring, a star or many pairs took about a second, and under 1 GB. Two things can take quadratic time:
+A million waiters in a chain, a ring, a star or many pairs took about a second, and under 1 GB, with or without protected waiters. Three things can take quadratic time:
 - **A large core in which many have to be canceled,** since showing that each is needed can take a pass over the core. A random tangle took 0.3 s for 10,000 waiters, and about a minute for 100,000.
 - **Cores that only come apart one at a time,** since each takes a pass over the whole snapshot. That took 0.05 s for 1,000 of them, and 7 s for 10,000. Beside a million running waiters, the 1,000 took 15 s.
+- **Unbreakable groups that only come apart one at a time,** for the same reason. That took 12 s for 10,000 of them, in one core that took 16 ms with nobody protected.
 
 The exact search took 4 ms for each hard core of 16, and 20 s for one of 28. Nothing but `exact_up_to` limits it, so don't set that high just in case.
+
+Each of its steps can also pass over a core's protected members, so it first merges those that it can. Locks, chains, and nested waits that are all `all_of` or all `any_of` mostly disappear, and a hard core of 16 with 100,000 of those took about 50 ms. **A large mesh of protected waiters that doesn't merge** is slow, such as one that mixes those conditions with quorums, or is full of circles. With 100,000 of them, 16 cancelable members took up to 4 s, or up to 40 s if they were a hard core too, against half a second with nobody protected. A lower `exact_up_to` avoids that.
 
 test/scale.stet builds most of these shapes.
 
@@ -78,17 +112,33 @@ These are claims on `analyze`, in stuck.stet, which also defines their terms.
 - Releasing the cores frees every bystander.
 - A bystander's `nearest_core` is a position in `cores`, and everyone in its `blocked_by` is stuck.
 
+**When a person is needed**
+- There's an unbreakable group exactly when canceling every cancelable waiter would leave someone stuck, and exactly when `still_stuck` isn't empty.
+- Each group is a deadlock of protected waiters. Every such deadlock lies within one group, and different groups share no member.
+
 **Whom to cancel**
-- Canceling the set frees everyone else. Every waiter is in just one of `free`, `cancel` and `after_cancel`, and everyone in `after_cancel` has their condition met by the free, the canceled and those before them.
-- No member of `cancel` is unnecessary: cancel just the others, and no order includes that one.
+- A protected waiter is never canceled.
+- Canceling the set frees everyone else, once any unbreakable groups are released too.
+- No member of `cancel` is unnecessary: cancel just the others, release those groups, and no order includes that one.
 - Only a core's members are canceled, and `cancel_cost` is the sum of the canceled waiters' costs.
+
+**What happens next**
+- Every waiter is in just one of `free`, `cancel`, `after_cancel` and `still_stuck`.
+- Everyone in `after_cancel` has their condition met by the free, the canceled and those before them.
+- No such order includes anyone in `still_stuck`, or anyone that they're said to be `blocked_by`.
+
+**The plans**
+- Each core has a plan at the same position. Its `cancel` has just the core's canceled members, its `cost` is the sum of theirs, and its unbreakable groups lie within the core.
+- The plans' costs add up to `cancel_cost`.
+- `is_exact` is true exactly when the core has at most `exact_up_to` cancelable members. That the set is then the cheapest is only tested.
 
 **Where the proofs stop.** They're for Text and Int ids. Other types run the same code, and a record is tested. They cover calls that return or refuse, so they don't rule out a panic or a call that never ends, though the search for cores is proved to end. None of them relies on `analyze` checking its own answer. They say nothing of time or memory.
 
 **Only tested,** mostly against a slow model on small random snapshots:
-- That `cancel` is the cheapest set for a core within `exact_up_to`, and how close the heuristics come for a larger one. The model checks this for random snapshots of up to 8 waiters, for dense tangles of 10 to 14, and for a few hard cores of each size from 9 to 16. Larger cores are compared with the exact search at 24 waiters, and with known culprits at up to 1,000.
-- That a bystander's `blocked_by` has just the waiters that block it, and that its `nearest_core` is the nearest.
-- That the lists are in the order that NOTES.md gives.
+- That `cancel` is the cheapest set for a core within `exact_up_to`, and how close the heuristics come for a larger one. The model checks this for random snapshots of up to 8 waiters, for dense tangles of 10 to 14, and for a few hard cores of each size from 9 to 16. With protected waiters, it checks snapshots of up to 8, and of up to 30 with 7 cancelable. Larger cores are compared with the exact search at 24 waiters, and with known culprits at up to 1,000.
+- That each `blocked_by` has just the waiters that block that one, and that a bystander's `nearest_core` is the nearest.
+- That a protected waiter's cost makes no difference, and that protection changes nothing in `free`, `cores` or `bystanders`.
+- That the lists are in the order that NOTES.md gives, and that no unbreakable group is listed twice.
 - That a call ends without a panic. test/scale.stet tries that on 100,000 waiters.
 
-**Checked at run time:** the indexes and sums that aren't proved safe, and that each bystander has a nearest core. If one of those failed, `analyze` would panic.
+**Checked at run time:** the indexes and sums that aren't proved safe, that each bystander has a nearest core, and that merging a core's protected members leaves no gate unmade. If one of those failed, `analyze` would panic.

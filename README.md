@@ -29,7 +29,7 @@ fn main() {
 demo/main.stet is a longer example.
 
 ## Waiters that can't be canceled
-A waiter with `cancelable: false` is *protected*. It's never canceled, and its cost is ignored. A deadlock that's made only of protected waiters needs a person, and the largest such deadlocks are the *unbreakable groups*. There is one exactly when `still_stuck` isn't empty, and the plans say who is in it:
+A waiter with `cancelable: false` is *protected*. It's never canceled, and its cost is ignored. A deadlock that's made only of protected waiters needs a person, and the largest such deadlocks are the *unbreakable groups*. There's at least one exactly when `still_stuck` isn't empty, and the plans say who is in it:
 
 ```stet
 import local/stuck { Waiter, analyze }

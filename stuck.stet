@@ -22,6 +22,7 @@ import ./tally {
   ids_of_waiters, joined_ids, joined_once_are_apart, three_lists_have_everyone,
 }
 import ./unbreakable { are_largest_protected, find_unbreakable }
+import ./urgency { by_urgency }
 import ./victims { choose_victims, total_cost }
 
 // What a waiter needs before it can proceed. Conditions nest to any depth.
@@ -42,6 +43,8 @@ pub data Waiter<Id> {
   cost: Cost = 1,
   // A waiter is called protected if this is false, and is never canceled.
   cancelable: Bool = true,
+  // A higher number is more urgent. It only affects the order of `free` and `after_cancel`.
+  priority: Int = 0,
 }
 
 // Why a snapshot was refused. Guessing what it meant could hide a deadlock, or invent one.
@@ -83,7 +86,8 @@ pub data Plan<Id> {
 }
 
 pub data Report<Id> {
-  // Everyone who can proceed. Each one's condition is met by those who come before it.
+  // Everyone who can proceed. Each one's condition is met by those who come before it, and the most
+  // urgent of those who can go next is always next.
   free: List<Id>,
   // The causes. A core's members wait on each other, and would all stay stuck even if everyone
   // outside the core were released.
@@ -94,7 +98,7 @@ pub data Report<Id> {
   // them can be spared. A canceled waiter counts as released for those who wait on it.
   cancel: List<Id>,
   cancel_cost: i128,
-  // Those who can proceed after just the canceling, in an order in which they can.
+  // Those who can proceed after just the canceling, ordered in the same way as `free`.
   after_cancel: List<Id>,
   // Everyone who is left. It's empty exactly when there's no unbreakable group.
   still_stuck: List<StillStuck<Id>> = [],
@@ -363,7 +367,20 @@ fn free_ids<Id: Key + Copy + Owned>(waiters: [Waiter<Id>], progress: Progress) -
   }
 
   proof earned_gates_release(waiters, progress.circuit.gates, progress.order, 0, [])
-  ids_of(waiters, progress.order)
+  most_urgent_first(waiters, progress, 0)
+}
+
+// The waiters from this place in the progress's order. None is moved ahead of what it needs.
+fn most_urgent_first<Id: Key + Copy + Owned>(
+  waiters: [Waiter<Id>],
+  progress: Progress,
+  start: Size,
+) -> List<Id> {
+  if waiters.all(waiter => waiter.priority == waiters[0].priority) {
+    return ids_of(waiters, progress.order[start..])
+  }
+
+  ids_of(waiters, by_urgency(progress, start, waiters.map(waiter => waiter.priority)))
 }
 
 // Cancels the victims, and returns everyone who can then proceed, in order, and everyone who can't.
@@ -419,7 +436,7 @@ fn cancel_all<Id: Key + Copy + Owned>(
     shut_gate_is_stuck(waiters, progress.circuit.gates, progress.order, given, at)
   }
 
-  (ids_of(waiters, progress.order[first_freed..]), list_still_stuck(waiters, progress))
+  (most_urgent_first(waiters, progress, first_freed), list_still_stuck(waiters, progress))
 }
 
 fn list_still_stuck<Id: Key + Copy + Owned>(

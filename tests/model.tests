@@ -33,10 +33,12 @@ fn position_of(waiters: [Waiter<Int>], id: Int) -> Size {
   waiters.find_where(waiter => waiter.id == id) else panic("nobody has the id {id}")
 }
 
-fn expect_valid_order(waiters: [Waiter<Int>], given: [Int], order: [Int]) {
+fn is_valid_order(waiters: [Waiter<Int>], given: [Int], order: [Int]) -> Bool {
   for at, id in order {
-    expect is_met(condition_of(waiters, id), given + order[..at])
+    if not is_met(condition_of(waiters, id), given + order[..at]) { return false }
   }
+
+  true
 }
 
 // Everyone who is named in a part of this condition that isn't met.
@@ -123,7 +125,7 @@ fn expect_rules(waiters: [Waiter<Int>]) {
   report = analyze(waiters)
   in_cores = report.cores.flat_map(core => core)
   stuck = in_cores + report.bystanders.map(bystander => bystander.id)
-  expect_valid_order(waiters, [], report.free)
+  expect is_valid_order(waiters, [], report.free)
   expect stuck.sorted() == stuck_after(waiters, []).sorted()
   expect (report.free + stuck).sorted() == all_except(waiters, []).sorted()
 
@@ -148,7 +150,7 @@ fn expect_rules(waiters: [Waiter<Int>]) {
 
 fn expect_sound_cancel(waiters: [Waiter<Int>], report: Report<Int>, stuck: [Int]) {
   left = report.still_stuck.map(waiter => waiter.id)
-  expect_valid_order(waiters, report.free + report.cancel, report.after_cancel)
+  expect is_valid_order(waiters, report.free + report.cancel, report.after_cancel)
   expect (report.cancel + report.after_cancel + left).sorted() == stuck.sorted()
   expect report.cancel == all_except(waiters, report.free + report.after_cancel + left)
   expect report.cancel == cancelable_among(waiters, report.cancel)
@@ -437,4 +439,95 @@ fn widened(condition: Condition<Id>) -> Condition<Int> {
     :any_of(parts) => :any_of(parts.map(widened))
     :at_least(count, parts) => :at_least(count, parts.map(widened))
   }
+}
+
+// Each place goes to the most urgent waiter that can proceed by then, and a tie goes to whichever
+// is earlier in the plain order.
+fn urgent_order(waiters: [Waiter<Int>], given: [Int], plain: [Int]) -> List<Int> {
+  var order = List<Int>()
+  for _ in plain {
+    ready =
+      plain.filter(id => not order.has(id) and is_met(condition_of(waiters, id), given + order))
+    highest = ready.map(id => priority_of(waiters, id)).max()
+    order.push(ready.filter(id => priority_of(waiters, id) == highest)[0])
+  }
+
+  order
+}
+
+fn priority_of(waiters: [Waiter<Int>], id: Int) -> Int {
+  waiters[position_of(waiters, id)].priority
+}
+
+fn with_priority(waiters: [Waiter<Int>], priority: Int) -> List<Waiter<Int>> {
+  waiters.map(waiter => Waiter { ..waiter, priority })
+}
+
+fn expect_only_reordered(waiters: [Waiter<Int>]) {
+  plain = analyze(with_priority(waiters, 0))
+  expect analyze(waiters) == Report {
+    ..plain,
+    free: urgent_order(waiters, [], plain.free),
+    after_cancel: urgent_order(waiters, plain.free + plain.cancel, plain.after_cancel),
+  }
+}
+
+// The priorities are anywhere from mostly tied to mostly different.
+fn prioritize(take waiters: List<Waiter<Int>>, seed: Int) -> List<Waiter<Int>> {
+  var rng = random.new(seed ^ 0x5555)
+  levels = 2 + rng.below(waiters.size)
+  for edit waiter in waiters { waiter.priority = rng.below(levels) - 1 }
+  waiters
+}
+
+test "the rules hold for any snapshot with priorities" (seed: Int, is_protecting: Bool) {
+  waiters = prioritize(random_snapshot(seed, 8), seed)
+  expect_rules(if is_protecting { protect_some(waiters, seed) } else { waiters })
+}
+
+test "priorities put the most urgent first, and change nothing else" {
+  most_waiters = each(8, 40)
+  for seed in 0..500 {
+    waiters = prioritize(random_snapshot(seed, most_waiters), seed)
+    expect_only_reordered(waiters)
+    expect_only_reordered(protect_some(waiters, seed))
+  }
+}
+
+test "that holds for any four conditions and priorities" (
+  conditions: [Condition<Id>; 4],
+  priorities: [Int; 4],
+) {
+  expect_only_reordered(List.filled_by(4, id => Waiter {
+    id,
+    waits: widened(conditions[id]),
+    priority: priorities[id],
+  }))
+}
+
+test "a list is simply sorted by priority whenever its waiters can proceed in that order" {
+  var moved = 0
+  for seed in 0..1500 {
+    waiters = prioritize(random_snapshot(seed, 8), seed)
+    (plain, report) = (analyze(with_priority(waiters, 0)), analyze(waiters))
+    lists: List<(List<Int>, List<Int>, List<Int>)> = [
+      ([], plain.free, report.free),
+      (plain.free + plain.cancel, plain.after_cancel, report.after_cancel),
+    ]
+
+    for (given, before, after) in lists {
+      sorted = before.sorted_by(id => -priority_of(waiters, id))
+      if is_valid_order(waiters, given, sorted) {
+        expect after == sorted
+        if sorted != before { moved += 1 }
+      }
+    }
+  }
+
+  expect moved >= 100
+}
+
+test "a priority that everyone shares changes nothing" (seed: Int, priority: Int) {
+  waiters = protect_some(random_snapshot(seed, 80), seed)
+  expect analyze(with_priority(waiters, priority)) == analyze(waiters)
 }

@@ -15,6 +15,19 @@ fn chain(size: Size) -> Snapshot {
   })
 }
 
+fn running(size: Size) -> Snapshot { List.filled_by(size, id => Waiter { id }) }
+
+// Each waiter but the first few needs one earlier waiter and either of two more, picked at random.
+fn jobs(size: Size) -> Snapshot {
+  var rng = random.new(1)
+  List.filled_by(size, id => if id < 100 {
+    Waiter { id }
+  } else {
+    either = on_each(List.filled_by(2, _ => rng.below(id)))
+    Waiter { id, waits: :all_of([:on(rng.below(id)), :any_of(either)]) }
+  })
+}
+
 fn ring(size: Size) -> Snapshot {
   List.filled_by(size, id => Waiter { id, waits: :on((id + 1) % size) })
 }
@@ -113,6 +126,12 @@ fn protect(take waiters: Snapshot, period: Int) -> Snapshot {
   waiters
 }
 
+fn prioritize(take waiters: Snapshot) -> Snapshot {
+  var rng = random.new(2)
+  for edit waiter in waiters { waiter.priority = rng.below(1_000_000) }
+  waiters
+}
+
 fn check(name: Str, waiters: Snapshot, cores: Int, canceled: Int?, unbreakable: Int? = 0) {
   start = Clock.monotonic()
   report = analyze(waiters)
@@ -170,4 +189,11 @@ fn main() {
   check("relayed quorum", relayed_quorum(size), 1, 8)
   check("quorum behind a braid", braided_quorum(size, false), 1, 8)
   check("quorum behind a braid of choices", braided_quorum(size, true), 1, 8)
+
+  check("running with priorities", prioritize(running(size)), 0, 0)
+  check("chain with priorities", prioritize(chain(size)), 0, 0)
+  check("jobs with priorities", prioritize(jobs(size)), 0, 0)
+  check("star with priorities", prioritize(star(size)), 1, 1)
+  check("pairs with priorities", prioritize(pairs(size)), size / 2, size / 2)
+  check("any of three with priorities", prioritize(tangle(size, 1)), 1, 1)
 }

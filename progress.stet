@@ -173,7 +173,7 @@ spec fn lists_each_once(order: [Size], is_open: [Bool]) -> Bool {
 }
 
 // `missing` takes account of just these open gates.
-spec fn has_counted(missing: [Int], gates: [Gate], counted: [Size]) -> Bool {
+pub spec fn has_counted(missing: [Int], gates: [Gate], counted: [Size]) -> Bool {
   missing.size == gates.size
     and every number, gate in gates { missing[number] == gate.need - supply(gate.inputs, counted) }
 }

@@ -16,6 +16,7 @@ import ./protection {
   every_group_has_a_plan, groups_are_protected_deadlocks, groups_cover_protected_deadlocks,
   groups_do_not_overlap, listed_members, lists_groups_of, person_is_needed,
 }
+import ./reordering { ids_are_reordered, same_given }
 import ./shares { has_share_of, plan_costs_add_up, plans_fit_cores }
 import ./tally {
   are_apart, costs_add_up, distinct_are_few, flattened_is_joined, four_lists_have_everyone,
@@ -339,6 +340,7 @@ pub fn analyze<Id: Key + Copy + Owned>(waiters: [Waiter<Id>], exact_up_to: Size 
   proof freed_are_not_stuck(waiters, circuit.gates, forced, unbreakable_ids(plans) + cancel)
   proof person_is_needed(waiters, circuit.gates, is_cancelable, unbreakable, victims)
 
+  proof same_given(waiters, free + cancel, ids_among(waiters, progress.order) + cancel)
   (after_cancel, still_stuck) = cancel_all(waiters, edit progress, victims)
   Report {
     free,
@@ -359,14 +361,14 @@ fn free_ids<Id: Key + Copy + Owned>(waiters: [Waiter<Id>], progress: Progress) -
     is_earned(progress.circuit.gates, progress.order, at)
   }
 
-  claim result == ids_among(waiters, progress.order) and is_release_order(waiters, [], result)
+  claim is_permutation(result, ids_among(waiters, progress.order))
+  claim is_release_order(waiters, [], result)
   claim every at in 0..waiters.size {
     if not progress.is_open[at] { is_stuck(waiters, [], waiters[at].id) }
   } by {
     shut_gate_is_stuck(waiters, progress.circuit.gates, progress.order, [], at)
   }
 
-  proof earned_gates_release(waiters, progress.circuit.gates, progress.order, 0, [])
   most_urgent_first(waiters, progress, 0)
 }
 
@@ -376,11 +378,30 @@ fn most_urgent_first<Id: Key + Copy + Owned>(
   progress: Progress,
   start: Size,
 ) -> List<Id> {
+  spec gates = progress.circuit.gates
+  proved require is_circuit_of(waiters, gates) and is_settled(gates, progress.order)
+  proved require start <= progress.order.size and every at in 0..progress.order.size {
+    is_earned(gates, progress.order, at) or (at < start and progress.order[at] < waiters.size)
+  }
+
+  spec given = ids_among(waiters, progress.order[..start])
+  spec plain = ids_among(waiters, progress.order[start..])
+  claim is_permutation(result, plain) and is_release_order(waiters, given, result)
+  claim if every waiter in waiters { waiter.priority == waiters[0].priority } { result == plain }
+
   if waiters.all(waiter => waiter.priority == waiters[0].priority) {
+    proof earned_gates_release(waiters, gates, progress.order, start, given)
     return ids_of(waiters, progress.order[start..])
   }
 
-  ids_of(waiters, by_urgency(progress, start, waiters.map(waiter => waiter.priority)))
+  order = by_urgency(progress, start, waiters.map(waiter => waiter.priority))
+  prove every at in 0..start {
+    order[at] == progress.order[at] and order[..at] == progress.order[..at]
+  }
+
+  proof earned_gates_release(waiters, gates, order, start, given)
+  proof ids_are_reordered(waiters, order[start..], progress.order[start..])
+  ids_of(waiters, order[start..])
 }
 
 // Cancels the victims, and returns everyone who can then proceed, in order, and everyone who can't.
@@ -428,7 +449,12 @@ fn cancel_all<Id: Key + Copy + Owned>(
   prove every at in 0..waiters.size { forced.has(at) == victims.has(at) }
   proof four_lists_have_everyone(waiters, before, victims, freed, shut)
 
-  proof earned_gates_release(waiters, progress.circuit.gates, progress.order, first_freed, given)
+  prove progress.order[..first_freed] == before + forced
+  prove every id: Id {
+    given.has(id) == ids_among(waiters, progress.order[..first_freed]).has(id)
+  }
+
+  proof same_given(waiters, given, ids_among(waiters, progress.order[..first_freed]))
   prove frees(progress.circuit.gates, victims, progress.order)
   prove every at in 0..waiters.size {
     if not progress.order.has(at) { is_stuck(waiters, given, waiters[at].id) }

@@ -66,7 +66,7 @@ pub proof fn ids_of_waiters<Id: Key>(waiters: [Waiter<Id>], gates: [Size], ids: 
   }
 }
 
-proof fn id_count<Id: Key>(waiters: [Waiter<Id>], gates: [Size], at: Size) {
+pub proof fn id_count<Id: Key>(waiters: [Waiter<Id>], gates: [Size], at: Size) {
   require has_unique_ids(waiters) and at < waiters.size
   claim ids_among(waiters, gates).count_of(waiters[at].id) == gates.count_of(at)
   decreases gates.size

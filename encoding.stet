@@ -2,7 +2,9 @@
 // the waiters. Nothing here is compiled.
 
 import ./circuit { Gate }
-import ./gates { count_grows, is_earned, is_settled, is_looser, stays_shut, stricter_stays_shut }
+import ./gates {
+  count_grows, is_earned, is_settled, is_looser, is_supplied, stays_shut, stricter_stays_shut,
+}
 import ./stuck { Condition, Waiter, has_unique_ids, is_met, is_release_order, is_stuck, names_only }
 
 pub spec fn is_circuit_of<Id: Key>(waiters: [Waiter<Id>], gates: [Gate]) -> Bool {
@@ -208,6 +210,41 @@ pub proof fn earned_gates_release<Id: Key>(
   }
 }
 
+// Once no other inner gate can open, any condition that's met by open waiters has a supplied gate.
+pub proof fn met_is_supplied<Id: Key>(
+  waiters: [Waiter<Id>],
+  meanings: [Condition<Id>],
+  gates: [Gate],
+  open: [Size],
+  number: Size,
+  released: [Id],
+) {
+  require encodes(waiters, meanings, gates) and number < gates.size
+  require every inner in waiters.size..gates.size {
+    open.has(inner) or not is_supplied(gates[inner], open)
+  }
+
+  require every at in 0..waiters.size {
+    if released.has(waiters[at].id) { open.has(at) }
+  }
+
+  claim if is_met(meanings[number], released) { is_supplied(gates[number], open) }
+  decreases gates.size - number
+
+  if meanings[number] is :nothing { return }
+
+  gate = gates[number]
+  prove every input in gate.inputs {
+    if counts(waiters, meanings, input, released) { open.has(input) }
+  } by {
+    if input >= waiters.size {
+      met_is_supplied(waiters, meanings, gates, open, input, released)
+    }
+  }
+
+  met_by_inputs(waiters, meanings, number, gate, released)
+}
+
 // Once no other gate can open, any condition that's met by open waiters has an open gate.
 pub proof fn met_is_open<Id: Key>(
   waiters: [Waiter<Id>],
@@ -223,18 +260,8 @@ pub proof fn met_is_open<Id: Key>(
   }
 
   claim if is_met(meanings[number], released) { open.has(number) }
-  decreases gates.size - number
 
-  if meanings[number] is :nothing { return }
-
-  gate = gates[number]
-  prove every input in gate.inputs {
-    if counts(waiters, meanings, input, released) { open.has(input) }
-  } by {
-    if input >= waiters.size { met_is_open(waiters, meanings, gates, open, input, released) }
-  }
-
-  met_by_inputs(waiters, meanings, number, gate, released)
+  met_is_supplied(waiters, meanings, gates, open, number, released)
 }
 
 // No order of waiters gets past a set of open gates that's settled.

@@ -1,8 +1,14 @@
 // Lemmas for lists of waiters that priorities have reordered. Nothing here is compiled.
 
-import ./encoding { ids_among }
-import ./stuck { Condition, Waiter, has_unique_ids, is_met, is_release_order, is_stuck }
+import ./circuit { Gate }
+import ./encoding { encodes, ids_among, is_circuit_of, met_is_supplied }
+import ./gates { is_supplied }
+import ./stuck {
+  Condition, Waiter, has_unique_ids, is_as_urgent_as_any_ready, is_met, is_release_order, is_stuck,
+  is_urgent_order,
+}
 import ./tally { id_count }
+import ./urgency { is_most_urgent }
 
 pub proof fn ids_are_reordered<Id: Key>(waiters: [Waiter<Id>], gates: [Size], others: [Size]) {
   require has_unique_ids(waiters) and is_permutation(gates, others)
@@ -36,6 +42,7 @@ pub proof fn same_given<Id: Key>(waiters: [Waiter<Id>], given: [Id], others: [Id
   require every id: Id { given.has(id) == others.has(id) }
   claim every order: List<Id> {
     is_release_order(waiters, given, order) == is_release_order(waiters, others, order)
+      and is_urgent_order(waiters, given, order) == is_urgent_order(waiters, others, order)
   } by {
     prove every at in 0..order.size {
       every waiter in waiters {
@@ -48,5 +55,62 @@ pub proof fn same_given<Id: Key>(waiters: [Waiter<Id>], given: [Id], others: [Id
 
   claim every id: Id {
     is_stuck(waiters, given, id) == is_stuck(waiters, others, id)
+  }
+}
+
+// If the most urgent gate that can open is a waiter's, then no inner gate can. So every waiter
+// whose condition is met has a gate that could have opened instead.
+proof fn urgent_gate_is_urgent_waiter<Id: Key>(
+  waiters: [Waiter<Id>],
+  gates: [Gate],
+  priorities: [Int],
+  order: [Size],
+  at: Int,
+  released: [Id],
+) {
+  require is_circuit_of(waiters, gates) and priorities == waiters.map(waiter => waiter.priority)
+  require is_most_urgent(gates, priorities, order, at) and order[at] < waiters.size
+  require every gate in 0..waiters.size { released.has(waiters[gate].id) == order[..at].has(gate) }
+  claim is_as_urgent_as_any_ready(waiters, released, waiters[order[at]].priority)
+
+  open = order[..at]
+  prove every inner in waiters.size..gates.size {
+    open.has(inner) or not is_supplied(gates[inner], open)
+  }
+
+  prove every other in 0..waiters.size {
+    if is_met(waiters[other].waits, released) {
+      other < gates.size and is_supplied(gates[other], open)
+    }
+  } by {
+    prove every meanings: List<Condition<Id>> {
+      if encodes(waiters, meanings, gates) { is_supplied(gates[other], open) }
+    } by {
+      met_is_supplied(waiters, meanings, gates, open, other, released)
+    }
+  }
+}
+
+pub proof fn urgent_gates_go_first<Id: Key>(
+  waiters: [Waiter<Id>],
+  gates: [Gate],
+  priorities: [Int],
+  order: [Size],
+  start: Int,
+  given: [Id],
+) {
+  require is_circuit_of(waiters, gates) and priorities == waiters.map(waiter => waiter.priority)
+  require 0 <= start <= order.size and given == ids_among(waiters, order[..start])
+  require every at in start..order.size { is_most_urgent(gates, priorities, order, at) }
+  claim is_urgent_order(waiters, given, ids_among(waiters, order[start..]))
+  decreases order.size
+
+  if order.size == start { return }
+
+  last = order.size - 1
+  earlier = ids_among(waiters, order[start..last])
+  urgent_gates_go_first(waiters, gates, priorities, order[..last], start, given)
+  if order[last] < waiters.size {
+    urgent_gate_is_urgent_waiter(waiters, gates, priorities, order, last, given + earlier)
   }
 }

@@ -16,7 +16,7 @@ import ./protection {
   every_group_has_a_plan, groups_are_protected_deadlocks, groups_cover_protected_deadlocks,
   groups_do_not_overlap, listed_members, lists_groups_of, person_is_needed,
 }
-import ./reordering { ids_are_reordered, same_given }
+import ./reordering { ids_are_reordered, same_given, urgent_gates_go_first }
 import ./shares { has_share_of, plan_costs_add_up, plans_fit_cores }
 import ./tally {
   are_apart, costs_add_up, distinct_are_few, flattened_is_joined, four_lists_have_everyone,
@@ -218,6 +218,12 @@ pub fn analyze<Id: Key + Copy + Owned>(waiters: [Waiter<Id>], exact_up_to: Size 
     ) and is_release_order(waiters, result.free + result.cancel, result.after_cancel)
   }
 
+  // In both orders, nobody goes while someone more urgent could go instead.
+  claim if succeeds {
+    is_urgent_order(waiters, [], result.free)
+      and is_urgent_order(waiters, result.free + result.cancel, result.after_cancel)
+  }
+
   // No order after the canceling includes anyone who is still stuck, or anyone said to block them.
   claim if succeeds {
     every left in result.still_stuck {
@@ -362,7 +368,7 @@ fn free_ids<Id: Key + Copy + Owned>(waiters: [Waiter<Id>], progress: Progress) -
   }
 
   claim is_permutation(result, ids_among(waiters, progress.order))
-  claim is_release_order(waiters, [], result)
+  claim is_release_order(waiters, [], result) and is_urgent_order(waiters, [], result)
   claim every at in 0..waiters.size {
     if not progress.is_open[at] { is_stuck(waiters, [], waiters[at].id) }
   } by {
@@ -387,6 +393,7 @@ fn most_urgent_first<Id: Key + Copy + Owned>(
   spec given = ids_among(waiters, progress.order[..start])
   spec plain = ids_among(waiters, progress.order[start..])
   claim is_permutation(result, plain) and is_release_order(waiters, given, result)
+  claim is_urgent_order(waiters, given, result)
   claim if every waiter in waiters { waiter.priority == waiters[0].priority } { result == plain }
 
   if waiters.all(waiter => waiter.priority == waiters[0].priority) {
@@ -394,12 +401,14 @@ fn most_urgent_first<Id: Key + Copy + Owned>(
     return ids_of(waiters, progress.order[start..])
   }
 
-  order = by_urgency(progress, start, waiters.map(waiter => waiter.priority))
+  priorities = waiters.map(waiter => waiter.priority)
+  order = by_urgency(progress, start, priorities)
   prove every at in 0..start {
     order[at] == progress.order[at] and order[..at] == progress.order[..at]
   }
 
   proof earned_gates_release(waiters, gates, order, start, given)
+  proof urgent_gates_go_first(waiters, gates, priorities, order, start, given)
   proof ids_are_reordered(waiters, order[start..], progress.order[start..])
   ids_of(waiters, order[start..])
 }
@@ -424,6 +433,7 @@ fn cancel_all<Id: Key + Copy + Owned>(
   spec given = ids_among(waiters, old progress.order) + ids_among(waiters, victims)
   claim is_release_order(waiters, given, result.0)
     and is_everyone_once(waiters, given + result.0 + result.1.map(left => left.id))
+  claim is_urgent_order(waiters, given, result.0)
   claim result.1.is_empty() == frees_all((old progress).circuit.gates, waiters.size, victims)
   claim every left in result.1 {
     is_stuck(waiters, given, left.id)
@@ -589,6 +599,26 @@ pub spec fn is_release_order<Id: Key>(waiters: [Waiter<Id>], given: [Id], order:
     any waiter in waiters {
       waiter.id == id and is_met(waiter.waits, given + order[..at])
     }
+  }
+}
+
+// Each waiter in the order is at least as urgent as everyone else who could have gone in its place.
+pub spec fn is_urgent_order<Id: Key>(waiters: [Waiter<Id>], given: [Id], order: [Id]) -> Bool {
+  every at, id in order {
+    any waiter in waiters {
+      waiter.id == id and is_as_urgent_as_any_ready(waiters, given + order[..at], waiter.priority)
+    }
+  }
+}
+
+// Nobody has a higher priority, among those who aren't released yet and whose conditions are met.
+pub spec fn is_as_urgent_as_any_ready<Id: Key>(
+  waiters: [Waiter<Id>],
+  released: [Id],
+  priority: Int,
+) -> Bool {
+  every other in waiters {
+    if not released.has(other.id) and is_met(other.waits, released) { other.priority <= priority }
   }
 }
 

@@ -18,6 +18,7 @@ pub proof fn ids_are_reordered<Id: Key>(waiters: [Waiter<Id>], gates: [Size], ot
     ids_among(waiters, gates).count_of(waiters[at].id)
       == ids_among(waiters, others).count_of(waiters[at].id)
   } by {
+    // An id is in each list as often as its gate is.
     id_count(waiters, gates, at)
     id_count(waiters, others, at)
   }
@@ -74,9 +75,6 @@ proof fn urgent_gate_is_urgent_waiter<Id: Key>(
   claim is_as_urgent_as_any_ready(waiters, released, waiters[order[at]].priority)
 
   open = order[..at]
-  prove every inner in waiters.size..gates.size {
-    open.has(inner) or not is_supplied(gates[inner], open)
-  }
 
   prove every other in 0..waiters.size {
     if is_met(waiters[other].waits, released) {

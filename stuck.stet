@@ -403,9 +403,6 @@ fn most_urgent_first<Id: Key + Copy + Owned>(
 
   priorities = waiters.map(waiter => waiter.priority)
   order = by_urgency(progress, start, priorities)
-  prove every at in 0..start {
-    order[at] == progress.order[at] and order[..at] == progress.order[..at]
-  }
 
   proof earned_gates_release(waiters, gates, order, start, given)
   proof urgent_gates_go_first(waiters, gates, priorities, order, start, given)

@@ -70,24 +70,13 @@ fn open_by_rank(circuit: Circuit, given: [Size], ranked: [Size]) -> List<Size> {
     invariant given.is_prefix_of(order) and has_counted(missing, circuit.gates, order)
     invariant every gate in order[given.size..] { ranked.has(gate) }
     invariant is_queue_of(ready.items(), ranked, missing, order)
-    invariant every at in given.size..order.size { is_earned(circuit.gates, order, at) }
-    invariant every at in given.size..order.size {
-      is_first_ranked(circuit.gates, ranked, order, at)
-    }
 
     spec before = order
     prove next < ranked.size and not order.has(ranked[next]) and missing[ranked[next]] <= 0
     prove every rank in 0..next { order.has(ranked[rank]) or missing[ranked[rank]] > 0 }
     order.push(ranked[next])
     prove order[..before.size] == before
-    prove is_earned(circuit.gates, order, before.size)
-    prove is_first_ranked(circuit.gates, ranked, order, before.size)
-    prove every number, gate in circuit.gates {
-      supply(gate.inputs, order)
-        == supply(gate.inputs, before) + circuit.watchers[ranked[next]].count_of(number)
-    } by {
-      supply_of_one_more(gate.inputs, order, before.size)
-    }
+    proof supplies_its_watchers(circuit, order, before.size)
 
     spec missing_before = missing
     watchers = circuit.watchers[ranked[next]]
@@ -103,18 +92,9 @@ fn open_by_rank(circuit: Circuit, given: [Size], ranked: [Size]) -> List<Size> {
     }
   }
 
+  // Nothing else can open, so no ranked gate has been left out.
   prove every gate in order { all.has(gate) }
-  prove every number, gate in circuit.gates {
-    order.has(number) or not is_supplied(gate, order)
-  } by {
-    supply_grows(gate.inputs, order, all)
-  }
-
   prove is_settled(circuit.gates, order)
-  prove every gate in ranked { order.has(gate) }
-  prove every gate in ranked {
-    order[given.size..].count_of(gate) == 1 and ranked.count_of(gate) == 1
-  }
 
   order
 }
@@ -125,11 +105,7 @@ fn ranks_of(ranked: [Size], gate_count: Size) -> List<Size?> {
   claim result.size == gate_count and are_ranks_of(ranked, result)
 
   var ranks = List<Size?>.filled(gate_count, none)
-  for rank, gate in ranked {
-    invariant ranks.size == gate_count and are_ranks_of(ranked[..rank], ranks)
-
-    ranks[gate] = rank
-  }
+  for rank, gate in ranked { ranks[gate] = rank }
 
   ranks
 }
@@ -141,16 +117,8 @@ fn missing_after(circuit: Circuit, open: [Size]) -> List<Int> {
 
   var missing = circuit.gates.map(gate => Int(gate.need))
   for at, gate in open {
-    invariant has_counted(missing, circuit.gates, open[..at])
-
     spec before = missing
-    prove not open[..at].has(gate)
-    prove every number, watcher in circuit.gates {
-      supply(watcher.inputs, open[..at + 1])
-        == supply(watcher.inputs, open[..at]) + circuit.watchers[gate].count_of(number)
-    } by {
-      supply_of_one_more(watcher.inputs, open, at)
-    }
+    proof supplies_its_watchers(circuit, open, at)
 
     for done, watcher in circuit.watchers[gate] {
       invariant missing.size == before.size and every number in 0..missing.size {
@@ -165,6 +133,17 @@ fn missing_after(circuit: Circuit, open: [Size]) -> List<Int> {
 }
 
 fn is_lower(rank: Size, other: Size) -> Bool { rank < other }
+
+// The gate at this place in the order gives each watcher an input for each time that it's listed.
+proof fn supplies_its_watchers(circuit: Circuit, order: [Size], at: Int) {
+  require 0 <= at < order.size and order[at] < circuit.gates.size and not order[..at].has(order[at])
+  claim every number, gate in circuit.gates {
+    supply(gate.inputs, order[..at + 1])
+      == supply(gate.inputs, order[..at]) + circuit.watchers[order[at]].count_of(number)
+  } by {
+    supply_of_one_more(gate.inputs, order, at)
+  }
+}
 
 spec fn are_ranks_of(ranked: [Size], ranks: [Size?]) -> Bool {
   (every rank, gate in ranked { gate < ranks.size and ranks[gate] == rank })

@@ -57,8 +57,28 @@ fn main() {
 
 `cancel` supposes that a person releases every member of those groups. So it breaks each deadlock that includes none of them, even if that frees nobody yet, and leaves alone whoever is only caught behind them, as the reader is here.
 
+## Urgent waiters
+Give a waiter a `priority`, which is any Int, and is 0 by default. A higher number is more urgent, and comes earlier in `free` and `after_cancel`. Equals keep the order that they'd have with no priorities. Nothing else in the report changes, so priority has no bearing on whom to cancel.
+
+```stet
+import local/stuck { Waiter, analyze }
+
+fn main() {
+  report = analyze<Text>([
+    Waiter { id: "cleanup", priority: -1 },
+    Waiter { id: "batch" },
+    Waiter { id: "disk", priority: 5 },
+    Waiter { id: "reply", waits: :on("disk"), priority: 9 },
+  ])
+
+  Console.print(report.free.join(", "))  // disk, reply, batch, cleanup
+}
+```
+
+**Nobody is listed before their condition is met,** so it's always safe to wake them in order. Each place goes to the most urgent of those who can proceed by then, which is why the reply follows the disk here. While a waiter is held back, its equals and the less urgent can pass it. It doesn't lend its priority to those that it waits on, so to hurry a request, give them a high one too.
+
 ## The snapshot
-A `Waiter` has an `id`, the condition that it `waits` for, the `cost` of canceling it, which is 1 unless you give another Int of 0 or more, and whether it's `cancelable`, which it is unless you say otherwise. An id can be a Text, an Int or any other type that a Map can have as a key. Conditions nest to any depth.
+A `Waiter` has an `id`, the condition that it `waits` for, the `cost` of canceling it, which is 1 unless you give another Int of 0 or more, whether it's `cancelable`, which it is unless you say otherwise, and its `priority`. An id can be a Text, an Int or any other type that a Map can have as a key. Conditions nest to any depth.
 
 | Condition | It's met |
 |-|-|
@@ -73,18 +93,18 @@ A `Waiter` has an `id`, the condition that it `waits` for, the `cost` of canceli
 ## The report
 | Field | What it holds |
 |-|-|
-| `free` | Everyone who can proceed, in an order in which they can. |
+| `free` | Everyone who can proceed, in an order in which they can, with the most urgent first where that allows. |
 | `cores` | The causes. A core's members wait on each other, and would all stay stuck even if everyone outside it were released. It's empty when nobody is stuck. |
 | `bystanders` | The rest of the stuck. Each has its `id`, the stuck waiters that it's `blocked_by`, and the position in `cores` of its `nearest_core`. |
 | `cancel`, `cancel_cost` | Whom to cancel, and their total cost. A canceled waiter counts as released for those who wait on it. |
-| `after_cancel` | Those who can proceed after just the canceling, in an order in which they can. |
+| `after_cancel` | Those who can proceed after just the canceling, ordered in the same way. |
 | `still_stuck` | Everyone who is left. Each has its `id`, and the waiters that it's still `blocked_by`. |
 | `plans` | A plan for each core, at the same position. Each has the core's share of `cancel`, its `cost`, whether it `is_exact`, and the core's `unbreakable` groups. |
 
 In a core with up to 16 cancelable members, it cancels the cheapest set that there is, and the plan `is_exact`. `analyze(waiters, exact_up_to: 24)` raises that limit, and each step can double the time. A core with more gets a heuristic's answer, which has no bound on its cost. On random tangles of 24 waiters, it averaged 3% over the cheapest. On 27,000 random job graphs in which up to four jobs have a mistaken wait, it cost more than canceling those jobs in 1%, and at worst 9 times as much.
 
 ## Speed
-A million waiters in a chain, a ring, a star or many pairs took about a second, and under 1 GB, with or without protected waiters. Three things can take quadratic time:
+A million waiters in a chain, a ring, a star or many pairs took about a second, and under 1 GB, with or without protected waiters. Random priorities added about 0.3 s to such shapes, and a million jobs with priorities and random nested waits took under 3 s. Three things can take quadratic time:
 - **A large core in which many have to be canceled,** since showing that each is needed can take a pass over the core. A random tangle took 0.3 s for 10,000 waiters, and about a minute for 100,000.
 - **Cores that only come apart one at a time,** since each takes a pass over the whole snapshot. That took 0.05 s for 1,000 of them, and 7 s for 10,000. Beside a million running waiters, the 1,000 took 15 s.
 - **Unbreakable groups that only come apart one at a time,** for the same reason. That took 12 s for 10,000 of them, in one core that took 16 ms with nobody protected.
@@ -127,6 +147,10 @@ These are claims on `analyze`, in stuck.stet, which also defines their terms.
 - Everyone in `after_cancel` has their condition met by the free, the canceled and those before them.
 - No such order includes anyone in `still_stuck`, or anyone that they're said to be `blocked_by`.
 
+**Priorities**
+- Everything here holds whatever the priorities are.
+- In `free` and in `after_cancel`, nobody is listed while someone more urgent, whose condition is met by then, has yet to be.
+
 **The plans**
 - Each core has a plan at the same position. Its `cancel` has just the core's canceled members, its `cost` is the sum of theirs, and its unbreakable groups lie within the core.
 - The plans' costs add up to `cancel_cost`.
@@ -138,7 +162,8 @@ These are claims on `analyze`, in stuck.stet, which also defines their terms.
 - That `cancel` is the cheapest set for a core within `exact_up_to`, and how close the heuristics come for a larger one. The model checks this for random snapshots of up to 8 waiters, for dense tangles of 10 to 14, and for a few hard cores of each size from 9 to 16. With protected waiters, it checks snapshots of up to 8, and of up to 30 with 7 cancelable. Larger cores are compared with the exact search at 24 waiters, and with known culprits at up to 1,000.
 - That each `blocked_by` has just the waiters that block that one, and that a bystander's `nearest_core` is the nearest.
 - That a protected waiter's cost makes no difference, and that protection changes nothing in `free`, `cores` or `bystanders`.
-- That the lists are in the order that NOTES.md gives, and that no unbreakable group is listed twice.
+- That priorities change only the order of `free` and `after_cancel`, and that one which everyone shares changes nothing. The step that applies them is proved to do no more than reorder its list, and to leave it alone if they're all the same. That no other step depends on them is only tested.
+- That the lists are otherwise in the order that NOTES.md gives, including ties in priority, and that no unbreakable group is listed twice.
 - That a call ends without a panic. test/scale.stet tries that on 100,000 waiters.
 
 **Checked at run time:** the indexes and sums that aren't proved safe, that each bystander has a nearest core, and that merging a core's protected members leaves no gate unmade. If one of those failed, `analyze` would panic.

@@ -116,7 +116,7 @@ Each of its steps can also pass over a core's protected members, so it first mer
 test/scale.stet builds most of these shapes.
 
 ## What's proved
-These are claims on `analyze`, in stuck.stet, which also defines their terms.
+These are claims on `analyze`, in stuck.stet, which also defines their terms. A waiter is *stuck* if there's no order of waking the waiters, each only once its condition is met, that reaches it.
 
 **Refusals**
 - A snapshot is refused exactly when it repeats an id or names someone who isn't in it. The ids in the refusal show a real fault of that kind.
@@ -124,13 +124,13 @@ These are claims on `analyze`, in stuck.stet, which also defines their terms.
 **Who is stuck**
 - Every waiter is reported exactly once: as free, in a core or as a bystander. Nobody else is.
 - Everyone in `free` has their condition met by those before them.
-- No such order includes anyone in a core, or a bystander.
+- Everyone in a core, and every bystander, really is stuck.
 
 **Causes and bystanders**
 - Each core is a deadlock: its members all wait on each other, directly or not, and would all stay stuck even if everyone outside it were released.
 - Every such deadlock lies within one core. So none is missed or split, and no bystander is in one.
 - Releasing the cores frees every bystander.
-- A bystander's `nearest_core` is a position in `cores`, and everyone in its `blocked_by` is stuck.
+- Everyone in a bystander's `blocked_by` is stuck, and its `nearest_core` is a position in `cores`. That it has a nearest core at all is checked on every call.
 
 **When a person is needed**
 - There's an unbreakable group exactly when canceling every cancelable waiter would leave someone stuck, and exactly when `still_stuck` isn't empty.
@@ -139,30 +139,30 @@ These are claims on `analyze`, in stuck.stet, which also defines their terms.
 **Whom to cancel**
 - A protected waiter is never canceled.
 - Canceling the set frees everyone else, once any unbreakable groups are released too.
-- No member of `cancel` is unnecessary: cancel just the others, release those groups, and no order includes that one.
+- No member of `cancel` is unnecessary: cancel just the others, release those groups, and that one is still stuck.
 - Only a core's members are canceled, and `cancel_cost` is the sum of the canceled waiters' costs.
 
 **What happens next**
 - Every waiter is in just one of `free`, `cancel`, `after_cancel` and `still_stuck`.
 - Everyone in `after_cancel` has their condition met by the free, the canceled and those before them.
-- No such order includes anyone in `still_stuck`, or anyone that they're said to be `blocked_by`.
+- Everyone in `still_stuck`, and everyone in their `blocked_by`, really is stuck after the canceling.
 
 **Priorities**
 - Everything here holds whatever the priorities are.
-- In `free` and in `after_cancel`, nobody is listed while someone more urgent, whose condition is met by then, has yet to be.
+- Each place in `free` and in `after_cancel` goes to the most urgent of those who can proceed by then. That isn't a plain sort, so an urgent waiter can come last if what it waits on isn't urgent.
 
 **The plans**
 - Each core has a plan at the same position. Its `cancel` has just the core's canceled members, its `cost` is the sum of theirs, and its unbreakable groups lie within the core.
 - The plans' costs add up to `cancel_cost`.
 - `is_exact` is true exactly when the core has at most `exact_up_to` cancelable members. That the set is then the cheapest is only tested.
 
-**Where the proofs stop.** They're for Text and Int ids. Other types run the same code, and a record is tested. They cover calls that return or refuse, so they don't rule out a panic or a call that never ends, though the search for cores is proved to end. None of them relies on `analyze` checking its own answer. They say nothing of time or memory.
+**Where the proofs stop.** They're for Text and Int ids. Other types run the same code, and a record is tested. They cover calls that return or refuse, so they don't rule out a panic or a call that never ends, though the search for cores is proved to end. They say nothing of time or memory.
 
 **Only tested,** mostly against a slow model on small random snapshots:
 - That `cancel` is the cheapest set for a core within `exact_up_to`, and how close the heuristics come for a larger one. The model checks this for random snapshots of up to 8 waiters, for dense tangles of 10 to 14, and for a few hard cores of each size from 9 to 16. With protected waiters, it checks snapshots of up to 8, and of up to 30 with 7 cancelable. Larger cores are compared with the exact search at 24 waiters, and with known culprits at up to 1,000.
-- That each `blocked_by` has just the waiters that block that one, and that a bystander's `nearest_core` is the nearest.
+- That each `blocked_by` names all of that waiter's blockers and nobody else, and that a bystander's `nearest_core` is the nearest.
 - That a protected waiter's cost makes no difference, and that protection changes nothing in `free`, `cores` or `bystanders`.
-- That priorities change only the order of `free` and `after_cancel`, and that one which everyone shares changes nothing. The step that applies them is proved to do no more than reorder its list, and to leave it alone if they're all the same. That no other step depends on them is only tested.
+- That priorities change only the order of `free` and `after_cancel`, and that giving everyone the same priority changes nothing. This is proved of the step that reorders the two lists, but not of the report as a whole.
 - That the lists are otherwise in the order that NOTES.md gives, including ties in priority, and that no unbreakable group is listed twice.
 - That a call ends without a panic. test/scale.stet tries that on 100,000 waiters.
 

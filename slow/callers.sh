@@ -1,0 +1,51 @@
+#!/bin/sh
+# Checks that any kind of caller can be released. It takes some minutes, so the gate leaves it out.
+# Run it from the project's top after you change a claim or a proof.
+set -eu
+
+work=$(mktemp -d)
+trap 'rm -rf "$work"' EXIT
+cp -R . "$work/stuck"
+
+# Publishing proves each claim for any importer, but only warns of those that fail.
+cd "$work/stuck"
+stet publish ../published stuck 1.0 > ../publish.log 2>&1 || { cat ../publish.log; exit 1; }
+if grep not-assumed ../publish.log; then exit 1; fi
+
+# Prints a module that uses the package, given a type of id and a value of it.
+caller() {
+  cat <<END
+import local/stuck { Waiter, analyze }
+
+pub data Job { node: Int, name: Text }
+
+pub fn cancel_count() -> Int {
+  analyze<$1>([Waiter { id: $2, waits: :on($2) }]).cancel.size
+}
+END
+}
+
+# Releases and runs a program, given where the package is, a type of id and a value of it.
+release_program() {
+  cd "$(mktemp -d "$work/XXXXXX")"
+  stet new app tool
+  cd app
+  stet add "$1" local/stuck
+  rm -r src/main.tests src/rules.stet test
+  { caller "$2" "$3"; echo; echo 'fn main() { Console.print("{cancel_count()}") }'; } > src/main.stet
+  stet release
+  stet prove
+  [ "$(out/main)" = 1 ]
+}
+
+release_program "$work/stuck" Int 7
+release_program "$work/stuck" Job 'Job { node: 1, name: "a" }'
+release_program "$work"/published/*.tar Text '"a"'
+
+cd "$work"
+stet new library package empty
+cd library
+stet add ../stuck local/stuck
+{ printf 'pub module\n\n'; caller Text '"a"'; } > library.stet
+stet release
+stet prove

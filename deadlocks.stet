@@ -75,9 +75,7 @@ pub proof fn freed_are_not_stuck<Id: Key>(
   forced: [Size],
   given: [Id],
 ) {
-  require is_circuit_of(waiters, gates)
-    and frees_all(gates, waiters.size, forced)
-    and gates.size <= 1 << 48
+  require is_circuit_of(waiters, gates) and frees_all(gates, waiters.size, forced)
   require every gate in forced { given.has(waiters[gate].id) }
   claim every waiter in waiters {
     given.has(waiter.id) or not is_stuck(waiters, given, waiter.id)
@@ -145,9 +143,7 @@ proof fn knot_has_no_smaller_part<Id: Key>(
   part: [Id],
   first: Size,
 ) {
-  require encodes(waiters, meanings, gates)
-    and gates.size <= 1 << 48
-    and leaves_knot(gates, waiters.size, open, members)
+  require encodes(waiters, meanings, gates) and leaves_knot(gates, waiters.size, open, members)
   require is_same_group(waiters, members, group) and blocks_itself(waiters, group, part)
   require first < waiters.size and members.has(first) and part.has(waiters[first].id)
   claim every last in 0..waiters.size {
@@ -176,7 +172,7 @@ proof fn left_knot_is_deadlock<Id: Key>(
   open: [Size],
   members: [Size],
 ) {
-  require has_unique_ids(waiters) and encodes(waiters, meanings, gates) and gates.size <= 1 << 48
+  require has_unique_ids(waiters) and encodes(waiters, meanings, gates)
   require leaves_knot(gates, waiters.size, open, members)
     and members.size > 0
     and every member in members { member < waiters.size }
@@ -209,9 +205,7 @@ proof fn left_knot_is_deadlock<Id: Key>(
 }
 
 pub proof fn knot_is_deadlock<Id: Key>(waiters: [Waiter<Id>], gates: [Gate], members: [Size]) {
-  require is_circuit_of(waiters, gates)
-    and gates.size <= 1 << 48
-    and is_knot(gates, waiters.size, members)
+  require is_circuit_of(waiters, gates) and is_knot(gates, waiters.size, members)
 
   spec group = ids_among(waiters, members)
   spec is_proved = is_deadlock(waiters, group)
@@ -269,7 +263,7 @@ pub proof fn deadlock_is_knot<Id: Key>(
   gates: [Gate],
   group: [Id],
 ) {
-  require has_unique_ids(waiters) and encodes(waiters, meanings, gates) and gates.size <= 1 << 48
+  require has_unique_ids(waiters) and encodes(waiters, meanings, gates)
   require is_deadlock(waiters, group)
 
   spec members = gates_of(waiters, group)
@@ -311,9 +305,7 @@ pub proof fn cores_cover_deadlocks<Id: Key>(
   cores: [List<Size>],
   core_ids: [List<Id>],
 ) {
-  require is_circuit_of(waiters, gates)
-    and gates.size <= 1 << 48
-    and covers_knots(gates, waiters.size, cores)
+  require is_circuit_of(waiters, gates) and covers_knots(gates, waiters.size, cores)
   require core_ids.size == cores.size
     and every at, core in cores { core_ids[at] == ids_among(waiters, core) }
   claim every group: List<Id> {

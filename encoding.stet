@@ -8,7 +8,8 @@ import ./gates {
 import ./stuck { Condition, Waiter, has_unique_ids, is_met, is_release_order, is_stuck, names_only }
 
 pub spec fn is_circuit_of<Id: Key>(waiters: [Waiter<Id>], gates: [Gate]) -> Bool {
-  has_unique_ids(waiters)
+  waiters.size <= gates.size <= 1 << 48
+    and has_unique_ids(waiters)
     and any meanings: List<Condition<Id>> { encodes(waiters, meanings, gates) }
 }
 
@@ -18,7 +19,7 @@ pub spec fn encodes<Id: Key>(
   meanings: [Condition<Id>],
   gates: [Gate],
 ) -> Bool {
-  waiters.size <= gates.size
+  waiters.size <= gates.size <= 1 << 48
     and meanings.size == gates.size
     and (every at, waiter in waiters { identical(meanings[at], waiter.waits) })
     and every number, gate in gates { gate_encodes(waiters, meanings, number, gate) }

@@ -1,4 +1,8 @@
 // The terms in which claims speak of a circuit's gates. Nothing here is compiled.
+//
+// A proof's lists can be of any size, but code's have at most 2^48 items. A lemma that looks for a
+// position with `has` needs that bound, here and in the other files. The prover would infer it, but
+// not for a program that imports this package, so it has to be written out.
 
 import ./circuit { Gate }
 
@@ -59,7 +63,8 @@ pub proof fn stays_shut_with_fewer(
   other_group: [Size],
   gate: Size,
 ) {
-  require stays_shut(gates, given, group, gate)
+  require gates.size <= 1 << 48
+    and stays_shut(gates, given, group, gate)
     and every forced in fewer_given { given.has(forced) }
   require every other in other_group { given.has(other) or group.has(other) }
   claim stays_shut(gates, fewer_given, other_group, gate)
@@ -84,12 +89,15 @@ pub proof fn stricter_stays_shut(
   group: [Size],
   gate: Size,
 ) {
-  require is_looser(loose, strict) and stays_shut(loose, given, group, gate)
+  require loose.size <= 1 << 48
+    and is_looser(loose, strict)
+    and stays_shut(loose, given, group, gate)
   claim stays_shut(strict, given, group, gate)
 }
 
 // Gates that opened by themselves are in every settled set, even of a looser circuit.
 pub proof fn looser_opens_more(loose: [Gate], strict: [Gate], open: [Size], order: [Size]) {
+  require max(loose.size, open.size) <= 1 << 48
   require is_looser(loose, strict) and is_settled(loose, open)
   require every at in 0..order.size { is_earned(strict, order, at) }
   claim every gate in order { open.has(gate) }
@@ -169,6 +177,7 @@ pub spec fn frees_all(gates: [Gate], waiter_count: Size, given: [Size]) -> Bool 
 
 // Gates that are earned are freed by those that were forced before them.
 pub proof fn earned_are_freed(gates: [Gate], order: [Size], start: Int) {
+  require gates.size <= 1 << 48
   require 0 <= start <= order.size and every at in start..order.size { is_earned(gates, order, at) }
   claim frees(gates, order[..start], order)
   decreases order.size

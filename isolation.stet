@@ -28,7 +28,7 @@ pub spec fn is_isolated(
   waiter_count: Size,
   labels: [Size],
 ) -> Bool {
-  waiter_count <= gates.size
+  waiter_count <= gates.size <= 1 << 48
     and isolated.size == gates.size
     and labels.size == gates.size
     and every number in 0..gates.size {

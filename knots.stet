@@ -31,7 +31,8 @@ spec fn label_of(round: Round, gate: Size) -> Size { round.labels.get(gate) else
 
 // What's learned from the loose circuit is true of the original.
 pub spec fn stands_in_for(loose: [Gate], original: [Gate], waiter_count: Size) -> Bool {
-  is_looser(loose, original)
+  original.size <= 1 << 48
+    and is_looser(loose, original)
     and is_nested(loose, waiter_count)
     and (every given: List<Size> {
       if frees_all(loose, waiter_count, given) { frees_all(original, waiter_count, given) }
@@ -43,6 +44,7 @@ pub spec fn stands_in_for(loose: [Gate], original: [Gate], waiter_count: Size) -
 
 proof fn isolating_makes_no_knot(round: Round, open: [Size], group: [Size]) {
   require is_round(round) and leaves_knot(round.isolated, round.waiter_count, open, group)
+  require open.size <= 1 << 48
   claim leaves_knot(round.gates, round.waiter_count, open, group)
 
   prove every part: List<Size> {
@@ -86,7 +88,6 @@ spec fn is_uncut(round: Round, open: [Size], rest: [Size], number: Int) -> Bool 
 
 proof fn uncut_stay_shut(round: Round, open: [Size], rest: [Size]) {
   require is_isolated(round.isolated, round.gates, round.waiter_count, round.labels)
-    and round.gates.size <= 1 << 48
     and is_settled(round.gates, open)
   require every number in 0..round.gates.size {
     rest.has(number) or is_uncut(round, open, rest, number)
@@ -109,7 +110,6 @@ proof fn uncut_stay_shut(round: Round, open: [Size], rest: [Size]) {
 
 proof fn uncut_reaches(round: Round, open: [Size], rest: [Size], first: Size, last: Size) {
   require is_isolated(round.isolated, round.gates, round.waiter_count, round.labels)
-    and round.gates.size <= 1 << 48
   require every number in 0..round.gates.size {
     rest.has(number) or is_uncut(round, open, rest, number)
   }

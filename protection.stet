@@ -71,7 +71,9 @@ pub proof fn listed_members<Id: Key>(
   groups: [List<Size>],
   plans: [Plan<Id>],
 ) {
-  require has_unique_ids(waiters) and lists_groups(waiters, groups, plans)
+  require has_unique_ids(waiters)
+    and waiters.size <= 1 << 48
+    and lists_groups(waiters, groups, plans)
   claim every at in 0..waiters.size {
     unbreakable_ids(plans).has(waiters[at].id) == joined(groups).has(at)
   } by {
@@ -90,7 +92,6 @@ spec fn are_groups_of<Id: Key>(
   groups: [List<Size>],
 ) -> Bool {
   is_circuit_of(waiters, gates)
-    and gates.size <= 1 << 48
     and is_cancelable.size == waiters.size
     and (every at, waiter in waiters { is_cancelable[at] == waiter.cancelable })
     and are_largest_protected(gates, is_cancelable, groups)

@@ -80,7 +80,7 @@ pub proof fn three_lists_have_everyone<Id: Key>(
   second: [Size],
   third: [Size],
 ) {
-  require has_unique_ids(waiters)
+  require has_unique_ids(waiters) and waiters.size <= 1 << 48
   require every at in 0..waiters.size {
     first.count_of(at) + second.count_of(at) + third.count_of(at) == 1
   }
@@ -102,7 +102,7 @@ pub proof fn four_lists_have_everyone<Id: Key>(
   third: [Size],
   fourth: [Size],
 ) {
-  require has_unique_ids(waiters)
+  require has_unique_ids(waiters) and waiters.size <= 1 << 48
   require every at in 0..waiters.size {
     first.count_of(at) + second.count_of(at) + third.count_of(at) + fourth.count_of(at) == 1
   }

@@ -72,10 +72,12 @@ pub spec fn are_largest_protected(
 
 // The circuits only differ in that the cancelable waiters need nothing.
 spec fn is_released(released: [Gate], gates: [Gate], is_cancelable: [Bool]) -> Bool {
-  is_cancelable.size <= gates.size and released.size == gates.size and every number, gate in gates {
-    released[number].inputs == gate.inputs
-      and released[number].need == if is_cancelable.get(number) == true { 0 } else { gate.need }
-  }
+  is_cancelable.size <= gates.size <= 1 << 48
+    and released.size == gates.size
+    and every number, gate in gates {
+      released[number].inputs == gate.inputs
+        and released[number].need == if is_cancelable.get(number) == true { 0 } else { gate.need }
+    }
 }
 
 proof fn released_settles(released: [Gate], gates: [Gate], is_cancelable: [Bool]) {
@@ -93,7 +95,7 @@ proof fn released_keeps_protected_knots(
   is_cancelable: [Bool],
   group: [Size],
 ) {
-  require is_released(released, gates, is_cancelable) and gates.size <= 1 << 48
+  require is_released(released, gates, is_cancelable)
   claim is_knot(released, is_cancelable.size, group)
     == is_protected_knot(gates, is_cancelable, group)
 

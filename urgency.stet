@@ -42,7 +42,7 @@ pub fn by_urgency(progress: Progress, start: Size, priorities: [Int]) -> List<Si
 }
 
 // An inner gate outranks every waiter, so that no waiter is held back once its condition is met.
-pub fn urgency(priorities: [Int], gate: Size) -> i128 {
+fn urgency(priorities: [Int], gate: Size) -> i128 {
   if gate < priorities.size { priorities[gate] } else { i128.max_value() }
 }
 
@@ -172,9 +172,10 @@ spec fn is_first_ranked(gates: [Gate], ranked: [Size], order: [Size], at: Int) -
 
 // No gate that could open at this place in the order is more urgent than the one that does.
 pub spec fn is_most_urgent(gates: [Gate], priorities: [Int], order: [Size], at: Int) -> Bool {
-  0 <= at < order.size and every number, gate in gates {
+  gates.size <= 1 << 48 and 0 <= at < order.size and every number, gate in gates {
     if not order[..at].has(number) and is_supplied(gate, order[..at]) {
-      urgency(priorities, number) <= urgency(priorities, order[at])
+      order[at] >= priorities.size
+        or (number < priorities.size and priorities[number] <= priorities[order[at]])
     }
   }
 }

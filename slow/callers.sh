@@ -15,11 +15,11 @@ if grep not-assumed ../publish.log; then exit 1; fi
 # Prints a module that uses the package, given a type of id and a value of it.
 caller() {
   cat <<END
-import local/stuck { Waiter, analyze }
+import local/stuck { Problem, Waiter, analyze }
 
 pub data Job { node: Int, name: Text }
 
-pub fn cancel_count() -> Int {
+pub fn cancel_count() -> Int fails Problem<$1> {
   analyze<$1>([Waiter { id: $2, waits: :on($2) }]).cancel.size
 }
 END
@@ -33,8 +33,8 @@ release_program() {
   stet add "$1" local/stuck
   rm -r src/main.tests src/rules.stet test
   { caller "$2" "$3"; echo; echo 'fn main() { Console.print("{cancel_count()}") }'; } > src/main.stet
-  stet release
   stet prove
+  stet release
   [ "$(out/main)" = 1 ]
 }
 
@@ -47,5 +47,5 @@ stet new library package empty
 cd library
 stet add ../stuck local/stuck
 { printf 'pub module\n\n'; caller Text '"a"'; } > library.stet
-stet release
 stet prove
+stet release

@@ -15,7 +15,7 @@ stet add "$package" local/stuck
 rm -r src/main.tests src/rules.stet test
 awk '/^```/ { fences += 1; next } fences == 1' "$package/README.md" > src/main.stet
 
-stet release
 stet prove
+stet release
 out/main > ../printed
 printf '%s\n' 'disk' 'a, b' 'c' 'a' 'b, c' | diff - ../printed

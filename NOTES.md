@@ -1,7 +1,7 @@
 # Notes
 
 ## Open questions about the spec
-- **Where does an urgent waiter go if it needs a less urgent one?** The ticket asks for the highest priority first, but if `reply` (9) waits on `disk` (1), that would wake `reply` before its condition is met, against rule 1. Here rule 1 wins, in `after_cancel` too: the next in the list is always the most urgent of those who can proceed by then. So with `batch` (5) running too, `free` is batch, disk, reply. One alternative is to lend `reply`'s priority to `disk`, for disk, reply, batch, which needs a rule for whom an `any_of` or a quorum lends to. Another is a plain sort, which gives up rule 1.
+None.
 
 ## Rules that must always hold
 1. Everyone who is called free comes in an order in which each one's condition is met by those before it. So does `after_cancel`, given the free and the canceled. No priority overrides that.
@@ -14,9 +14,11 @@
 8. Every waiter is in exactly one of `free`, `cancel`, `after_cancel` and `still_stuck`, and no order after the canceling includes anyone in `still_stuck`. That list is empty exactly when there's no unbreakable group.
 9. Priorities change only the order of `free` and `after_cancel`, never who is in them or anything else in the report.
 10. When everyone has the same priority, the report is exactly as it is with no priorities.
+11. A program or a library that uses the package can be proved and released, whether it's added from this folder or from a published archive.
 
 ## Other rules
-- `free` and `after_cancel` have the highest priority first, and equals in the order that they'd have with no priorities, whenever rule 1 allows that order. Otherwise each place goes to the first waiter in that order whose condition is met by then. So one that's held back can be passed by its equals, and by the less urgent.
+- Each place in `free` and `after_cancel` goes to the most urgent waiter whose condition is met by then, and among equals to the one that would come first with no priorities. So one that's held back can be passed by its equals, and by the less urgent.
+- Priority isn't lent to those that a waiter waits on. If `reply` (9) waits on `disk` (1), and `disk` and `batch` (5) are running, `free` is batch, disk, reply.
 - A protected waiter's priority counts like anyone else's.
 - A core is a largest deadlock in the sense of rule 4. So a circle that has a way out through another deadlock is made of bystanders, and a deadlock that also waits on another one is a core of its own. Deadlocks that wait on each other both ways are one core.
 - A wait counts even where it couldn't help: if `a` asks for 3 of `b` and `c`, which both wait on `a`, all three are the core.

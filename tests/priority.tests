@@ -117,6 +117,11 @@ test "an urgent waiter takes whichever way out opens first" {
   expect report.free == free
 }
 
+test "priority isn't lent" {
+  report = analyze([waiter("reply", 9, :on("disk")), waiter("disk", 1), waiter("batch", 5)])
+  expect report.free == ["batch", "disk", "reply"]
+}
+
 test "a waiter that's held back doesn't hold up its equals" {
   report = analyze([
     waiter("slow", 0),

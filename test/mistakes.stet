@@ -1,7 +1,8 @@
 // Analyzes large snapshots that would be free but for a mistaken wait, and checks that each is
 // quick and loses little. Each waiter's id is its position as it's built, before any reordering.
 
-import stuck { Condition, Report, Waiter, analyze }
+import random
+import stuck { Condition, Cost, Report, Waiter, analyze }
 
 type Snapshot = List<Waiter<Int>>
 
@@ -85,7 +86,112 @@ fn check_grids() {
   check_one_cancel("a scattered grid", scatter(jobs[1..] + [jobs[0]]), [0, 999_999], 1)
 }
 
+type Shape = pipeline | square | strip | layers | tree | jobs | quorums
+type Order = natural | reversed | rotated | half_shuffled | shuffled
+type Costs = equal | uneven | cheap_workers
+type Protection = nobody | first | half
+
+fn on_each(ids: [Int]) -> List<Condition<Int>> { ids.map(id => Condition<Int>.on(id)) }
+
+// Jobs that each need some earlier ones, apart from the first, which waits by mistake on the last.
+fn job_graph(size: Size, condition_of: fn(Int) -> Condition<Int>) -> Snapshot {
+  List.filled_by(size, id => Waiter {
+    id,
+    waits: if id == 0 { :on(size - 1) } else { condition_of(id) },
+  })
+}
+
+fn draw_shape(edit rng: random.Rng, shape: Shape, size: Size) -> Snapshot {
+  width = 2 + rng.below(1 << rng.below(8))
+  match shape {
+    :pipeline => job_graph(size, id => if id < size / 2 {
+      :on(0)
+    } else {
+      :all_of(on_each([id - 1, id - size / 2]))
+    })
+    :square => grid(size.isqrt(), size.isqrt())
+    :strip => grid(width, size / width)
+    :layers => job_graph(size, id => {
+      :all_of(on_each(List.filled_by(3, _ => max(id / width * width - 1 - rng.below(width), 0))))
+    })
+    :tree => job_graph(size, id => if id < size / 2 {
+      :on((id - 1) / 2)
+    } else {
+      :all_of(on_each([max(2 * id - size - 1, 0), 2 * id - size]))
+    })
+    :jobs => job_graph(size, id => {
+      :all_of(on_each([id - 1, rng.below(id), id - 1 - rng.below(min(id, width))]))
+    })
+    :quorums => job_graph(size, id => {
+      :at_least(2, on_each(List.filled_by(3, _ => id - 1 - rng.below(min(id, width)))))
+    })
+  }
+}
+
+fn draw_cost(edit rng: random.Rng, costs: Costs, waiter: Waiter<Int>, size: Size) -> Cost {
+  match costs {
+    :equal => 1
+    :uneven => 1 + rng.below(1000)
+    // It takes a great many of these workers to outweigh anyone else.
+    :cheap_workers if waiter.id > 0 and waiter.waits is :on(_) => 1 + rng.below(9)
+    :cheap_workers => size + rng.below(size)
+  }
+}
+
+fn reorder(edit rng: random.Rng, take waiters: Snapshot, order: Order) -> Snapshot {
+  match order {
+    :natural => {}
+    :reversed => waiters.reverse()
+    :rotated => waiters.push(waiters.remove(0))
+    :half_shuffled => {
+      waiters.push(waiters.remove(0))
+      rng.shuffle(edit waiters[..waiters.size / 2 - 1])
+    }
+    :shuffled => rng.shuffle(edit waiters)
+  }
+
+  waiters
+}
+
+// Canceling either end of the mistaken wait would do, so nothing should cost more than that.
+fn check_drawn(seed: Int, size: Size, shape: Shape, order: Order, costs: Costs) {
+  var rng = random.new(seed)
+  var waiters = draw_shape(edit rng, shape, size)
+  protection = Protection.all[rng.below(Protection.all.size)]
+  last = waiters.size - 1
+  for edit waiter in waiters {
+    waiter.cost = draw_cost(edit rng, costs, waiter, size)
+    waiter.cancelable = match protection {
+      :nobody => true
+      :first => waiter.id != 0
+      :half => waiter.id == last or rng.chance(0.5)
+    }
+  }
+
+  fair_cost = min(waiters[last].cost, waiters[if waiters[0].cancelable { 0 } else { last }].cost)
+  name = "{shape}, {order}, {costs} costs, {protection} protected"
+  report = analyze_quickly(name, reorder(edit rng, waiters, order))
+  if report.cancel_cost > fair_cost { panic("{name} should cost at most {fair_cost}") }
+}
+
+// An argument multiplies the sizes of the shapes that are drawn.
 fn main() {
+  scale = if Env.args() is [arg] {
+    arg.to_int() else panic("the scale is a whole number")
+  } else {
+    1
+  }
+
+  var seed = 0
+  for shape in Shape.all {
+    for order in Order.all {
+      for costs in Costs.all {
+        seed += 1
+        check_drawn(seed, 50_000 * scale, shape, order, costs)
+      }
+    }
+  }
+
   check_pipelines()
   check_grids()
 }

@@ -41,7 +41,7 @@ fn Search.extend(edit self, edit progress: Progress, candidates: [Size], spent: 
 
     // Later candidates cost no less, and leave fewer to choose from.
     cost = spent + @costs[candidate]
-    if cost >= @cost_to_beat or not @is_enough(edit progress, candidates[at..]) { return }
+    if cost >= @cost_to_beat or not progress.would_open(candidates[at..], @members) { return }
 
     @chosen.push(candidate)
     progress.force([candidate])
@@ -51,12 +51,4 @@ fn Search.extend(edit self, edit progress: Progress, candidates: [Size], spent: 
     progress.rewind(mark)
     _ = @chosen.pop()
   }
-}
-
-fn Search.is_enough(self, edit progress: Progress, candidates: [Size]) -> Bool {
-  mark = progress.order.size
-  progress.force(candidates)
-  is_free = @members.all(member => progress.is_open[member])
-  progress.rewind(mark)
-  is_free
 }

@@ -106,6 +106,30 @@ pub fn Progress.rewind(edit self, mark: Size) {
   }
 }
 
+// Whether forcing these gates would leave all the goals open.
+pub fn Progress.would_open(edit self, gates: [Size], goals: [Size]) -> Bool {
+  mark = @order.size
+  @force(gates)
+  is_enough = goals.all(goal => @is_open[goal])
+  @rewind(mark)
+  is_enough
+}
+
+// The gates that have opened since the mark, and the waits on them. It's a measure of time that
+// doesn't depend on the machine.
+pub fn Progress.work_since(self, mark: Size) -> Int {
+  @order[mark..].sum(gate => 1 + @circuit.watchers[gate].size)
+}
+
+// The work that forcing these gates would take. For a core's members, that's called a pass.
+pub fn Progress.work_to_force(edit self, gates: [Size]) -> Int {
+  mark = @order.size
+  @force(gates)
+  work = @work_since(mark)
+  @rewind(mark)
+  work
+}
+
 pub proof fn Progress.lists_open_gates_once(self) {
   claim every gate in 0..@is_open.size { @order.count_of(gate) == Int(@is_open[gate]) }
 }

@@ -9,6 +9,7 @@ import ./gates { earned_are_freed, frees, frees_all, is_settled, stays_shut }
 import ./hubs { Demand }
 import ./progress { Progress }
 import ./prune { prune }
+import ./singles { find_single }
 import ./stuck { Cost }
 import ./unbreakable { cancelable_gates }
 
@@ -121,6 +122,11 @@ fn search(
   exact_up_to: Size,
 ) -> List<Size> {
   members = core.sorted_by(member => costs[member])
+  single = find_single(edit progress, members, costs)
+
+  // No set costs less than the cheapest member.
+  if single is some(member) and costs[member] == costs[members[0]] { return [member] }
+
   guess = estimate(edit progress, edit demand, members, costs)
   cheaper = if members.size <= exact_up_to {
     find_cheaper(edit progress, members, costs, total_cost(guess, costs))
@@ -128,19 +134,19 @@ fn search(
     improve(edit progress, members, costs, guess)
   }
 
-  cheaper else guess
+  victims = cheaper else guess
+  if single is some(member) and costs[member] < total_cost(victims, costs) { return [member] }
+  victims
 }
 
-// The better of two quick answers for a core, whose members are in order of cost. The first is
-// right whenever the cheapest member is enough, and the second suits a tangle.
+// The better of two quick answers for a core, whose members are in order of cost. The first
+// suits a core whose cheap members are enough, and the second a tangle.
 fn estimate(
   edit progress: Progress,
   edit demand: Demand,
   members: [Size],
   costs: [Cost],
 ) -> List<Size> {
-  if members.size == 1 { return members }
-
   by_cost = prune(edit progress, members)
   hubs = demand.rank_hubs(edit progress, members, costs)
   by_hubs = prune(edit progress, hubs)

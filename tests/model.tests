@@ -366,6 +366,18 @@ test "a core in which most have to be canceled loses the cheapest set too" {
   }
 }
 
+test "if canceling one waiter would do, the heuristics never cost more than that" (seed: Int) {
+  waiters = random_snapshot(seed, 12)
+  report = analyze(waiters, exact_up_to: 0)
+  for at, core in report.cores {
+    for id in core {
+      if stuck_after(waiters, all_except(waiters, core) + [id]).is_empty() {
+        expect report.plans[at].cost <= cost_of(waiters, [id])
+      }
+    }
+  }
+}
+
 test "a core of 17 is only searched if the caller raises the limit to 17" {
   for waiters in hard_cores(17) {
     guess = analyze(waiters, exact_up_to: 0)

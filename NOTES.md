@@ -15,6 +15,7 @@ None.
 9. Priorities change only the order of `free` and `after_cancel`, never who is in them or anything else in the report.
 10. When everyone has the same priority, the report is exactly as it is with no priorities.
 11. A program or a library that uses the package can be proved and released, whether it's added from this folder or from a published archive.
+12. A pipeline or grid with one mistaken wait takes seconds for a million waiters, in whatever order they're listed.
 
 ## Other rules
 - Each place in `free` and `after_cancel` goes to the most urgent waiter whose condition is met by then, and among equals to the one that would come first with no priorities. So one that's held back can be passed by its equals, and by the less urgent.

@@ -81,7 +81,7 @@ type Step = enter(Size) | leave(Size)
 
 // The candidates, and the shut gates that they wait on. Each comes after its inputs, apart from
 // those that are candidates or that close a circle.
-fn inputs_first(progress: Progress, candidates: [Size]) -> List<Size> {
+pub fn inputs_first(progress: Progress, candidates: [Size]) -> List<Size> {
   var order = List<Size>(), seen = Set.of(candidates)
   var steps = candidates.map(candidate => Step.leave(candidate))
   for candidate in candidates {

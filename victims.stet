@@ -2,6 +2,7 @@
 // members are canceled, whatever happens outside it.
 
 import ./bottlenecks { find_bottlenecks }
+import ./challenge { challenge }
 import ./cheapest { find_cheaper }
 import ./condense { condense }
 import ./cores { Cores }
@@ -12,6 +13,9 @@ import ./prune { prune }
 import ./singles { find_single }
 import ./stuck { Cost }
 import ./unbreakable { cancelable_gates }
+
+// In a core up to this size, even quadratic time is only a millisecond or two.
+const most_pruned_in_full = 2000
 
 // Returns cancelable waiters, in order, whose canceling frees every core once the unbreakable
 // waiters are released too. None of them can be spared.
@@ -127,16 +131,38 @@ fn search(
   // No set costs less than the cheapest member.
   if single is some(member) and costs[member] == costs[members[0]] { return [member] }
 
-  guess = estimate(edit progress, edit demand, members, costs)
-  cheaper = if members.size <= exact_up_to {
-    find_cheaper(edit progress, members, costs, total_cost(guess, costs))
-  } else {
-    improve(edit progress, members, costs, guess)
+  if members.size > exact_up_to {
+    return approximate(edit progress, edit demand, members, costs, single)
   }
 
-  victims = cheaper else guess
-  if single is some(member) and costs[member] < total_cost(victims, costs) { return [member] }
-  victims
+  guess = estimate(edit progress, edit demand, members, costs)
+  find_cheaper(edit progress, members, costs, total_cost(guess, costs)) else guess
+}
+
+// The best answer that the heuristics have for a core that's too large to search.
+fn approximate(
+  edit progress: Progress,
+  edit demand: Demand,
+  members: [Size],
+  costs: [Cost],
+  single: Size?,
+) -> List<Size> {
+  bottlenecks = find_bottlenecks(edit progress, members, costs)
+  has_short_answer = single is not none or progress.would_open(bottlenecks, members)
+  if has_short_answer and members.size > most_pruned_in_full {
+    hubs = demand.rank_hubs(edit progress, members, costs)
+    var best: List<Size> = if single is some(member) { [member] } else { members }
+    for ranking in [bottlenecks + members, copy members, hubs] {
+      best = challenge(edit progress, ranking, costs, total_cost(best, costs)) else best
+    }
+
+    return best
+  }
+
+  // The bottlenecks take the place of whoever they make needless in the guess.
+  guess = estimate(edit progress, edit demand, members, costs)
+  best = cheaper_of(guess, prune(edit progress, bottlenecks + guess), costs)
+  if single is some(member) { cheaper_of(best, [member], costs) } else { best }
 }
 
 // The better of two quick answers for a core, whose members are in order of cost. The first
@@ -150,19 +176,11 @@ fn estimate(
   by_cost = prune(edit progress, members)
   hubs = demand.rank_hubs(edit progress, members, costs)
   by_hubs = prune(edit progress, hubs)
-  if total_cost(by_hubs, costs) < total_cost(by_cost, costs) { by_hubs } else { by_cost }
+  cheaper_of(by_cost, by_hubs, costs)
 }
 
-// The guess with the core's bottlenecks in place of whoever they make needless, if that's cheaper.
-fn improve(edit progress: Progress, members: [Size], costs: [Cost], guess: [Size]) -> List<Size>? {
-  cost_to_beat = total_cost(guess, costs)
-
-  // No set costs less than the cheapest member.
-  if cost_to_beat == costs[members[0]] { return none }
-
-  bottlenecks = find_bottlenecks(edit progress, members, costs)
-  victims = prune(edit progress, bottlenecks + guess)
-  if total_cost(victims, costs) < cost_to_beat { victims } else { none }
+fn cheaper_of(take first: List<Size>, take second: List<Size>, costs: [Cost]) -> List<Size> {
+  if total_cost(second, costs) < total_cost(first, costs) { second } else { first }
 }
 
 pub fn total_cost(victims: [Size], costs: [Cost]) -> i128 {

@@ -75,6 +75,14 @@ fn check_pipelines() {
     + (stages + [lock]).map(waiter => Waiter { ..waiter, cost: 5000 })
   check_one_cancel("uneven costs", uneven, [0, 100_000], 5000)
 
+  // If the workers together are cheaper than the lock, showing that each is needed is quick too.
+  costly = (stages + [lock]).map(waiter => Waiter { ..waiter, cost: 1 << 40 })
+  for highest in [1, 1000] {
+    cheap = scatter(workers).map(worker => Waiter { ..worker, cost: worker.id % highest })
+    report = analyze_quickly("workers that cost under {highest}", cheap + costly)
+    if report.cancel != cheap.map(worker => worker.id) { panic("the workers should be canceled") }
+  }
+
   large = pipeline(500_000)
   scattered = scatter(large.workers) + large.stages + [large.lock]
   check_one_cancel("workers out of order", scattered, [0, 500_000], 1)

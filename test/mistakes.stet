@@ -1,5 +1,5 @@
-// Analyzes large snapshots that would be free but for a mistaken wait, and checks that each is
-// quick and loses little. Each waiter's id is its position as it's built, before any reordering.
+// Analyzes large snapshots that would be free but for some mistaken waits, and checks that each is
+// quick and loses little.
 
 import random
 import stuck { Condition, Cost, Report, Waiter, analyze }
@@ -79,7 +79,7 @@ fn check_pipelines() {
   costly = (stages + [lock]).map(waiter => Waiter { ..waiter, cost: 1 << 40 })
   for highest in [1, 1000] {
     cheap = scatter(workers).map(worker => Waiter { ..worker, cost: worker.id % highest })
-    report = analyze_quickly("workers that cost under {highest}", cheap + costly)
+    report = analyze_quickly("workers that cost under {highest}", cheap + copy costly)
     if report.cancel != cheap.map(worker => worker.id) { panic("the workers should be canceled") }
   }
 
@@ -92,6 +92,40 @@ fn check_grids() {
   jobs = grid(1000, 1000)
   check_one_cancel("one job moved", jobs[1..] + [jobs[0]], [0, 999_999], 1)
   check_one_cancel("a scattered grid", scatter(jobs[1..] + [jobs[0]]), [0, 999_999], 1)
+}
+
+// Makes one core of snapshots of one size, whose ids are their positions. The first job of each
+// also waits on the first job of the next.
+fn link_in_ring(parts: [Snapshot]) -> Snapshot {
+  size = parts[0].size
+  var waiters = Snapshot()
+  for at, part in parts {
+    for waiter in part {
+      var waits = shifted(waiter.waits, at * size)
+      if waiter.id == 0 { waits = :all_of([waits, :on((at + 1) % parts.size * size)]) }
+      waiters.push(Waiter { ..waiter, id: at * size + waiter.id, waits })
+    }
+  }
+
+  waiters
+}
+
+fn shifted(condition: Condition<Int>, offset: Int) -> Condition<Int> {
+  match condition {
+    :nothing => :nothing
+    :on(id) => :on(id + offset)
+    :all_of(parts) => :all_of(parts.map(part => shifted(part, offset)))
+    :any_of(parts) => :any_of(parts.map(part => shifted(part, offset)))
+    :at_least(count, parts) => :at_least(count, parts.map(part => shifted(part, offset)))
+  }
+}
+
+fn check_linked_grids(side: Size) {
+  name = "32 grids of {side} by {side}"
+  report = analyze_quickly(name, scatter(link_in_ring(List.filled(32, grid(side, side)))))
+  if report.cores.size != 1 or report.cancel.size != 32 or report.cancel_cost != 32 {
+    panic("{name} should be one core, and cancel 32")
+  }
 }
 
 type Shape = pipeline | square | strip | layers | tree | jobs | quorums
@@ -202,4 +236,6 @@ fn main() {
 
   check_pipelines()
   check_grids()
+  check_linked_grids(30)
+  check_linked_grids(100)
 }

@@ -144,7 +144,7 @@ fn job_graph(size: Size, condition_of: fn(Int) -> Condition<Int>) -> Snapshot {
 }
 
 fn draw_shape(edit rng: random.Rng, shape: Shape, size: Size) -> Snapshot {
-  width = 2 + rng.below(1 << rng.below(8))
+  width = 2 + rng.below(min(1 << rng.below(8), size / 4))
   match shape {
     :pipeline => job_graph(size, id => if id < size / 2 {
       :on(0)
@@ -159,7 +159,7 @@ fn draw_shape(edit rng: random.Rng, shape: Shape, size: Size) -> Snapshot {
     :tree => job_graph(size, id => if id < size / 2 {
       :on((id - 1) / 2)
     } else {
-      :all_of(on_each([max(2 * id - size - 1, 0), 2 * id - size]))
+      :all_of(on_each([max(2 * id - size - 1, 0), max(2 * id - size, 0)]))
     })
     :jobs => job_graph(size, id => {
       :all_of(on_each([id - 1, rng.below(id), id - 1 - rng.below(min(id, width))]))
@@ -216,6 +216,19 @@ fn check_drawn(seed: Int, size: Size, shape: Shape, order: Order, costs: Costs) 
   if report.cancel_cost > fair_cost { panic("{name} should cost at most {fair_cost}") }
 }
 
+// Canceling the first job of each part would do, so nothing should cost much more than that.
+fn check_drawn_ring(seed: Int, size: Size, shape: Shape, order: Order, costs: Costs) {
+  var rng = random.new(seed)
+  count = 17 + rng.below(48)
+  part = draw_shape(edit rng, shape, 16 + (rng.below(size / count) >> rng.below(6)))
+  var waiters = link_in_ring(List.filled(count, part))
+  for edit waiter in waiters { waiter.cost = draw_cost(edit rng, costs, waiter, size) }
+  fair_cost = waiters.sum(waiter => if waiter.id % part.size == 0 { waiter.cost } else { 0 })
+  name = "{count} of {shape}, {order}, {costs} costs"
+  report = analyze_quickly(name, reorder(edit rng, waiters, order))
+  if report.cancel_cost * 4 > fair_cost * 5 { panic("{name} should cost about {fair_cost}") }
+}
+
 // An argument multiplies the sizes of the shapes that are drawn.
 fn main() {
   scale = if Env.args() is [arg] {
@@ -230,6 +243,7 @@ fn main() {
       for costs in Costs.all {
         seed += 1
         check_drawn(seed, 50_000 * scale, shape, order, costs)
+        check_drawn_ring(seed, 50_000 * scale, shape, order, costs)
       }
     }
   }

@@ -33,8 +33,8 @@ fn random_condition(
   }
 }
 
-// Jobs that need earlier jobs, and up to four early ones that also wait for a late one.
-fn plant(seed: Int, size: Size, needs: Needs, costs: Costs) -> Planted {
+// Jobs that need earlier jobs, and some early ones that also wait for a late one.
+fn plant(seed: Int, size: Size, needs: Needs, costs: Costs, culprit_count: Size) -> Planted {
   var rng = random.new(seed)
   (reach, part_count) = (2 + rng.below(size / 4), 2 + rng.below(7))
   var waiters: List<Waiter<Int>> = [Waiter { id: 0, cost: random_cost(edit rng, costs) }]
@@ -45,8 +45,8 @@ fn plant(seed: Int, size: Size, needs: Needs, costs: Costs) -> Planted {
     waiters.push(Waiter { id, waits, cost: random_cost(edit rng, costs) })
   }
 
-  early = List.filled_by(if rng.chance(0.5) { 4 } else { size / 4 }, id => id)
-  culprits = rng.sample(early, 1 + seed % 4)
+  early = List.filled_by(if rng.chance(0.5) { max(culprit_count, 4) } else { size / 4 }, id => id)
+  culprits = rng.sample(early, culprit_count)
   for id in culprits {
     waiters[id].waits = :all_of([waiters[id].waits, :on(size - 1 - rng.below(size / 4))])
   }
@@ -60,7 +60,7 @@ test "where a few culprits cause it all, the cancel set costs about what they do
   (size, needs, costs) = (each(40, 200, 1000), each(Needs.all), each(Costs.all))
   var total: i128 = 0, culprits_total = 0
   for seed in 0..40 {
-    Planted { waiters, culprits_cost, .. } = plant(seed, size, needs, costs)
+    Planted { waiters, culprits_cost, .. } = plant(seed, size, needs, costs, 1 + seed % 4)
     cost = analyze(waiters).cancel_cost
     expect cost <= 3 * culprits_cost
     total += cost
@@ -74,7 +74,7 @@ test "that's so too when half of the others are protected" {
   (size, needs, costs) = (each(40, 200, 1000), each(Needs.all), each(Costs.all))
   var total: i128 = 0, culprits_total = 0
   for seed in 0..40 {
-    Planted { waiters, culprits, culprits_cost } = plant(seed, size, needs, costs)
+    Planted { waiters, culprits, culprits_cost } = plant(seed, size, needs, costs, 1 + seed % 4)
     report = analyze(waiters.map(waiter => Waiter {
       ..waiter,
       cancelable: waiter.id % 2 == 0 or culprits.has(waiter.id),
@@ -82,6 +82,20 @@ test "that's so too when half of the others are protected" {
 
     expect report.still_stuck.is_empty() and report.cancel_cost <= 3 * culprits_cost
     total += report.cancel_cost
+    culprits_total += culprits_cost
+  }
+
+  expect total <= culprits_total
+}
+
+test "that's so too for a few dozen culprits" {
+  (count, needs, costs) = (each(24, 48), each(Needs.all), each(Costs.all))
+  var total: i128 = 0, culprits_total = 0
+  for seed in 0..10 {
+    Planted { waiters, culprits_cost, .. } = plant(seed, 2000, needs, costs, count)
+    cost = analyze(waiters).cancel_cost
+    expect cost * 2 <= 3 * culprits_cost
+    total += cost
     culprits_total += culprits_cost
   }
 

@@ -27,7 +27,7 @@ None.
 - Protection changes neither `free`, `cores`, `bystanders` nor the refusals. A protected waiter's cost is ignored.
 - A canceled waiter counts as released for everyone who waits on it.
 - A deadlock that includes no member of an unbreakable group is broken, even if that frees nobody yet. Nobody is canceled merely for being caught behind such a group.
-- A core with at most `exact_up_to` cancelable members loses the cheapest set, however many protected members it has, and just those cores' plans say `is_exact`. That wins over speed, even in a large protected mesh. Past that limit, a heuristic with no bound will do.
+- A core with at most `exact_up_to` cancelable members loses the cheapest set, however many protected members it has, and just those cores' plans say `is_exact`. That wins over speed, even in a large protected mesh. Past that limit, a heuristic with no bound will do, but a few dozen plain mistakes in one core should cost about what canceling the culprits does.
 - Each core has a plan at the same position, with its share of `cancel`. The plans' costs add up to `cancel_cost`.
 - Unbreakable groups that only come apart one at a time may take quadratic time.
 - Snapshots are trusted, and have no size limit. Apart from such groups and meshes, which README.md has to name, protecting many waiters shouldn't make a large one much slower.

@@ -8,14 +8,19 @@ import ./condense { condense }
 import ./cores { Cores }
 import ./gates { earned_are_freed, frees, frees_all, is_settled, stays_shut }
 import ./hubs { Demand }
+import ./leaders { find_leaders }
 import ./progress { Progress }
 import ./prune { prune }
-import ./singles { find_single }
 import ./stuck { Cost }
 import ./unbreakable { cancelable_gates }
 
 // In a core up to this size, even quadratic time is only a millisecond or two.
 const most_pruned_in_full = 2000
+
+// A short answer is quick to prune, and is far shorter than a tangle's, whose rankings are too
+// close to be told apart until they're pruned in full.
+const most_short_picks = 1024
+const members_per_short_pick = 64
 
 // Returns cancelable waiters, in order, whose canceling frees every core once the unbreakable
 // waiters are released too. None of them can be spared.
@@ -126,13 +131,13 @@ fn search(
   exact_up_to: Size,
 ) -> List<Size> {
   members = core.sorted_by(member => costs[member])
-  single = find_single(edit progress, members, costs)
+  leaders = find_leaders(edit progress, members, costs)
 
   // No set costs less than the cheapest member.
-  if single is some(member) and costs[member] == costs[members[0]] { return [member] }
+  if total_cost(leaders, costs) == costs[members[0]] { return leaders }
 
   if members.size > exact_up_to {
-    return approximate(edit progress, edit demand, members, costs, single)
+    return approximate(edit progress, edit demand, members, costs, leaders)
   }
 
   guess = estimate(edit progress, edit demand, members, costs)
@@ -145,14 +150,16 @@ fn approximate(
   edit demand: Demand,
   members: [Size],
   costs: [Cost],
-  single: Size?,
+  leaders: [Size],
 ) -> List<Size> {
   bottlenecks = find_bottlenecks(edit progress, members, costs)
-  has_short_answer = single is not none or progress.would_open(bottlenecks, members)
-  if has_short_answer and members.size > most_pruned_in_full {
+  if members.size > most_pruned_in_full
+      and (short_answer(edit progress, leaders, members)
+          else short_answer(edit progress, bottlenecks, members))
+        is some(answer) {
     hubs = demand.rank_hubs(edit progress, members, costs)
-    var best: List<Size> = if single is some(member) { [member] } else { members }
-    for ranking in [bottlenecks + members, copy members, hubs] {
+    var best = answer
+    for ranking in [copy leaders, bottlenecks + members, copy members, hubs] {
       best = challenge(edit progress, ranking, costs, total_cost(best, costs)) else best
     }
 
@@ -162,7 +169,13 @@ fn approximate(
   // The bottlenecks take the place of whoever they make needless in the guess.
   guess = estimate(edit progress, edit demand, members, costs)
   best = cheaper_of(guess, prune(edit progress, bottlenecks + guess), costs)
-  if single is some(member) { cheaper_of(best, [member], costs) } else { best }
+  challenge(edit progress, leaders, costs, total_cost(best, costs)) else best
+}
+
+// What's needed of a ranking, if its first few are enough to free the core.
+fn short_answer(edit progress: Progress, ranking: [Size], members: [Size]) -> List<Size>? {
+  first_few = ranking.first_items(min(members.size / members_per_short_pick, most_short_picks))
+  if progress.would_open(first_few, members) { prune(edit progress, first_few) } else { none }
 }
 
 // The better of two quick answers for a core, whose members are in order of cost. The first

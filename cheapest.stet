@@ -25,29 +25,32 @@ pub fn find_cheaper(
   search.best
 }
 
-// Tries each way to add some of the candidates to those that are chosen.
+// Tries each way to add some of the candidates to those that are chosen. It decides on the
+// costliest first. Until a costly hub is ruled out, any set of cheap members looks as if it could
+// be enough.
 fn Search.extend(edit self, edit progress: Progress, candidates: [Size], spent: i128) {
   from constants  // Neither the search nor the progress keeps a borrow of the other's.
   decreases candidates.size
 
   if @members.all(member => progress.is_open[member]) {
-    (@best, @cost_to_beat) = (@chosen, spent)
+    (@best, @cost_to_beat) = (@chosen.reversed(), spent)
     return
   }
 
   mark = progress.order.size
-  for at, candidate in candidates {
-    if progress.is_open[candidate] { continue }
-
-    // Later candidates cost no less, and leave fewer to choose from.
+  affordable = candidates.partition_point(candidate => spent + @costs[candidate] < @cost_to_beat)
+  for at, candidate in reverse candidates[..affordable] {
     cost = spent + @costs[candidate]
-    if cost >= @cost_to_beat or not progress.would_open(candidates[at..], @members) { return }
+    if progress.is_open[candidate] or cost >= @cost_to_beat { continue }
+
+    // If these are too few, so are those before them.
+    if not progress.would_open(candidates[..at + 1], @members) { return }
 
     @chosen.push(candidate)
     progress.force([candidate])
 
     // allow(deep-input): It's no deeper than the core is large, which `exact_up_to` limits.
-    @extend(edit progress, candidates[at + 1..], cost)
+    @extend(edit progress, candidates[..at], cost)
     progress.rewind(mark)
     _ = @chosen.pop()
   }

@@ -153,13 +153,11 @@ fn approximate(
   leaders: [Size],
 ) -> List<Size> {
   bottlenecks = find_bottlenecks(edit progress, members, costs)
-  if members.size > most_pruned_in_full
-      and (short_answer(edit progress, leaders, members)
-          else short_answer(edit progress, bottlenecks, members))
-        is some(answer) {
-    hubs = demand.rank_hubs(edit progress, members, costs)
+  var rankings: List<List<Size>> = [leaders, bottlenecks + members]
+  if take_short_answer(edit progress, edit rankings, members) is some(answer) {
+    rankings.append([members, demand.rank_hubs(edit progress, members, costs)])
     var best = answer
-    for ranking in [copy leaders, bottlenecks + members, copy members, hubs] {
+    for ranking in rankings {
       best = challenge(edit progress, ranking, costs, total_cost(best, costs)) else best
     }
 
@@ -172,10 +170,17 @@ fn approximate(
   challenge(edit progress, leaders, costs, total_cost(best, costs)) else best
 }
 
-// What's needed of a ranking, if its first few are enough to free the core.
-fn short_answer(edit progress: Progress, ranking: [Size], members: [Size]) -> List<Size>? {
-  first_few = ranking.first_items(min(members.size / members_per_short_pick, most_short_picks))
-  if progress.would_open(first_few, members) { prune(edit progress, first_few) } else { none }
+// Removes a ranking whose first few are enough to free a large core, and returns those it needs.
+fn take_short_answer(
+  edit progress: Progress,
+  edit rankings: List<List<Size>>,
+  members: [Size],
+) -> List<Size>? {
+  if members.size <= most_pruned_in_full { return none }
+
+  few = min(members.size / members_per_short_pick, most_short_picks)
+  at = try rankings.find_where(ranking => progress.would_open(ranking.first_items(few), members))
+  prune(edit progress, rankings.remove(at).first_items(few))
 }
 
 // The better of two quick answers for a core, whose members are in order of cost. The first

@@ -30,7 +30,8 @@ None.
 - A core with at most `exact_up_to` cancelable members loses the cheapest set, however many protected members it has, and just those cores' plans say `is_exact`. That wins over speed, even in a large protected mesh. Past that limit, a heuristic with no bound will do, but a few dozen plain mistakes in one core should cost about what canceling the culprits does.
 - Each core has a plan at the same position, with its share of `cancel`. The plans' costs add up to `cancel_cost`.
 - Unbreakable groups that only come apart one at a time may take quadratic time.
-- Snapshots are trusted, and have no size limit. Apart from such groups and meshes, which README.md has to name, protecting many waiters shouldn't make a large one much slower.
+- Snapshots are trusted, and have no size limit. Protecting many waiters shouldn't make a large one much slower, apart from such groups, such meshes, and cores that protection brings within `exact_up_to`. README.md has to name those, and give one rule for what the exact search can cost.
+- Everyday stars get their exact plans quickly: 10,000 of 16 waiters take a second or two at most.
 - Priorities cost next to no time unless they're given, and a million waiters with priorities take only a few seconds.
 - A condition that asks for nothing, such as `all_of([])` or a count of 0 or less, is met. One that asks for more than it lists, such as `any_of([])`, is never met. Neither is refused.
 - A waiter that's listed twice in an `at_least` counts twice.

@@ -26,7 +26,7 @@ fn main() {
 }
 ```
 
-demo/main.stet is a longer example.
+demo/main.stet is a longer example. Your first `stet prove` or `stet release` proves this package's claims again, which takes about a minute.
 
 ## Waiters that can't be canceled
 A waiter with `cancelable: false` is *protected*. It's never canceled, and its cost is ignored. A deadlock that's made only of protected waiters needs a person, and the largest such deadlocks are the *unbreakable groups*. There's at least one exactly when `still_stuck` isn't empty, and the plans say who is in it:
@@ -101,19 +101,54 @@ A `Waiter` has an `id`, the condition that it `waits` for, the `cost` of canceli
 | `still_stuck` | Everyone who is left. Each has its `id`, and the waiters that it's still `blocked_by`. |
 | `plans` | A plan for each core, at the same position. Each has the core's share of `cancel`, its `cost`, whether it `is_exact`, and the core's `unbreakable` groups. |
 
-In a core with up to 16 cancelable members, it cancels the cheapest set that there is, and the plan `is_exact`. `analyze(waiters, exact_up_to: 24)` raises that limit, and each step can double the time. A core with more gets a heuristic's answer, which has no bound on its cost. On random tangles of 24 waiters, it averaged 3% over the cheapest. On 27,000 random job graphs in which up to four jobs have a mistaken wait, it cost more than canceling those jobs in 1%, and at worst 9 times as much.
+In a core with up to 16 cancelable members, it cancels the cheapest set that there is, and the plan `is_exact`. `analyze(waiters, exact_up_to: 24)` changes that limit, but read what the search costs, below, before you raise it.
+
+## Cores past the limit
+A core with more gets a heuristic's answer, which has no bound on its cost. On random tangles of 24 waiters, it averaged 3% over the cheapest. Call a job with a mistaken wait a *culprit*. These figures compare the answer with canceling the culprits, in shuffled snapshots.
+
+**If each culprit holds up its own part of the core,** their number didn't matter. Cores of 32, 100, 1,000 and 10,000 linked grids each lost one job for each grid.
+
+**If they share their circles,** as in a random job graph, it usually found something cheaper than the culprits, but not always:
+
+| Culprits | Jobs | Graphs | It cost more in | At worst |
+|-|-|-|-|-|
+| 1 to 4 | 40 to 1,000 | 27,000 | 0.4% | 2.7 times as much |
+| 8 | 2,000 | 450 | 1% | 1.1 times |
+| 24 | 2,000 | 450 | 1% | 1.3 times |
+| 48 | 2,000 | 450 | 1% | 2.0 times |
+| 100 | 2,000 | 450 | 2% | 1.8 times |
+| 200 | 2,000 | 450 | 4% | 2.5 times |
+| 48 | 10,000 | 72 | none | the same |
+| 200 | 10,000 | 72 | 10% | 7 times |
+| 1,000 | 10,000 | 72 | 19% | 3.8 times |
+
+**It stops being dependable at about 50 culprits that share their circles.** One graph of 5,000 jobs with 48 of them cost 4.4 times as much, and past that, such misses get more common.
 
 ## Speed
-A million waiters in a chain, a ring, a star or many pairs took about a second, and under 1 GB, with or without protected waiters. Random priorities added about 0.3 s to such shapes, and a million jobs with priorities and random nested waits took under 3 s. Three things can take quadratic time:
+A million waiters in a chain, a ring, a star or many pairs took about a second, and under 1 GB, with or without protected waiters. Random priorities added about 0.3 s to such shapes, and a million jobs with priorities and random nested waits took under 3 s.
+
+A pipeline or a grid of a million with one mistaken wait took 1 to 2 s, in any order. With uneven costs and protected waiters too, those took up to 10 s, and other job graphs up to 17 s. A shuffled million in 32 to 10,000 linked grids took 13 to 27 s.
+
+Three things can take quadratic time:
 - **A large core in which many have to be canceled,** since showing that each is needed can take a pass over the core. A random tangle took 0.3 s for 10,000 waiters, and about a minute for 100,000.
 - **Cores that only come apart one at a time,** since each takes a pass over the whole snapshot. That took 0.05 s for 1,000 of them, and 7 s for 10,000. Beside a million running waiters, the 1,000 took 15 s.
 - **Unbreakable groups that only come apart one at a time,** for the same reason. That took 12 s for 10,000 of them, in one core that took 16 ms with nobody protected.
 
-The exact search took 4 ms for each hard core of 16, and 20 s for one of 28. Nothing but `exact_up_to` limits it, so don't set that high just in case.
+### The exact search
+**A core with k cancelable members and w waits can take 2^k × w steps, of up to 50 ns each.** To get w, count every `:on` and every nested condition of every member, protected or not. Add that up over the cores that are within the limit. At the default limit, it allows 3 ms for each wait, and each step up in the limit doubles it.
 
-Each of its steps can also pass over a core's protected members, so it first merges those that it can. Locks, chains, and nested waits that are all `all_of` or all `any_of` mostly disappear, and a hard core of 16 with 100,000 of those took about 50 ms. **A large mesh of protected waiters that doesn't merge** is slow, such as one that mixes those conditions with quorums, or is full of circles. With 100,000 of them, 16 cancelable members took up to 4 s, or up to 40 s if they were a hard core too, against half a second with nobody protected. A lower `exact_up_to` avoids that.
+| Snapshot | k | w | It took | With no search |
+|-|-|-|-|-|
+| A quorum of 16 behind a mesh of 100,000 protected waiters | 16 | 400,000 | 100 to 150 s | 0.5 s |
+| A quorum of 10 behind a mesh of a million | 10 | 4 million | 66 s | 14 s |
+| 16 waiters that each spell out "8 of these 16" as 12,870 alternatives | 16 | 1.9 million | 65 to 75 s | 0.2 s |
+| 10,000 groups of 17 that each need 9, with one of each protected | 16 | 2.9 million | 60 to 80 s | 3 s |
 
-test/scale.stet builds most of these shapes.
+**To avoid it, lower `exact_up_to`** until the rule gives a time that you can afford. At 0 there's no search. It also helps to write a quorum as one `:at_least`. Protecting a waiter can bring its core within the limit, as in the last row, and so make it slower.
+
+Most cores take far less than the rule allows. 10,000 stars of 16 took 0.2 s. The search first merges protected members where it can, so locks, chains, and nested waits that are all `all_of` or all `any_of` mostly disappear, and a quorum of 16 with 100,000 of those took about 50 ms. A mesh that mixes those conditions with quorums, or is full of circles, doesn't merge.
+
+The programs in test/ and slow/exact.stet build most of these shapes.
 
 ## What's proved
 These are claims on `analyze`, in stuck.stet, which also defines their terms. A waiter is *stuck* if there's no order of waking the waiters, each only once its condition is met, that reaches it.
@@ -159,11 +194,13 @@ These are claims on `analyze`, in stuck.stet, which also defines their terms. A 
 **Where the proofs stop.** They're for Text and Int ids. Other types run the same code, and a record is tested. They cover calls that return or refuse, so they don't rule out a panic or a call that never ends, though the search for cores is proved to end. They say nothing of time or memory.
 
 **Only tested,** mostly against a slow model on small random snapshots:
-- That `cancel` is the cheapest set for a core within `exact_up_to`, and how close the heuristics come for a larger one. The model checks this for random snapshots of up to 8 waiters, for dense tangles of 10 to 14, and for a few hard cores of each size from 9 to 16. With protected waiters, it checks snapshots of up to 8, and of up to 30 with 7 cancelable. Larger cores are compared with the exact search at 24 waiters, and with known culprits at up to 1,000.
+- That `cancel` is the cheapest set for a core within `exact_up_to`, and how close the heuristics come for a larger one. The model checks this for random snapshots of up to 8 waiters, for dense tangles of 10 to 14, and for a few hard cores of each size from 9 to 16. With protected waiters, it checks snapshots of up to 8, and of up to 30 with 7 cancelable. Larger cores are compared with the exact search at 24 waiters, with up to 48 known culprits in graphs of up to 2,000, and with one culprit or a ring of them in much larger ones.
 - That each `blocked_by` names all of that waiter's blockers and nobody else, and that a bystander's `nearest_core` is the nearest.
 - That a protected waiter's cost makes no difference, and that protection changes nothing in `free`, `cores` or `bystanders`.
 - That priorities change only the order of `free` and `after_cancel`, and that giving everyone the same priority changes nothing. This is proved of the step that reorders the two lists, but not of the report as a whole.
 - That the lists are otherwise in the order that NOTES.md gives, including ties in priority, and that no unbreakable group is listed twice.
 - That a call ends without a panic. test/scale.stet tries that on 100,000 waiters.
+- That cores with a few mistaken waits, and stars, are quick. test/mistakes.stet and test/stars.stet set limits on their times.
+- That a program which uses the package can be released. test/release.sh tries the first example above, and slow/callers.sh tries other ids, a library and the published archive.
 
 **Checked at run time:** the indexes and sums that aren't proved safe, that each bystander has a nearest core, and that merging a core's protected members leaves no gate unmade. If one of those failed, `analyze` would panic.

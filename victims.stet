@@ -2,7 +2,6 @@
 // members are canceled, whatever happens outside it.
 
 import ./bottlenecks { find_bottlenecks }
-import ./challenge { challenge }
 import ./cheapest { find_cheaper }
 import ./condense { condense }
 import ./cores { Cores }
@@ -11,11 +10,9 @@ import ./hubs { Demand }
 import ./leaders { find_leaders }
 import ./progress { Progress }
 import ./prune { prune }
+import ./rankings { challenge, most_pruned_in_full, prune_ranking }
 import ./stuck { Cost }
 import ./unbreakable { cancelable_gates }
-
-// In a core up to this size, even quadratic time is only a millisecond or two.
-const most_pruned_in_full = 2000
 
 // A short answer is quick to prune, and is far shorter than a tangle's, whose rankings are too
 // close to be told apart until they're pruned in full.
@@ -166,7 +163,7 @@ fn approximate(
 
   // The bottlenecks take the place of whoever they make needless in the guess.
   guess = estimate(edit progress, edit demand, members, costs)
-  best = cheaper_of(guess, prune(edit progress, bottlenecks + guess), costs)
+  best = cheaper_of(guess, prune_ranking(edit progress, bottlenecks + guess), costs)
   challenge(edit progress, leaders, costs, total_cost(best, costs)) else best
 }
 
@@ -191,9 +188,9 @@ fn estimate(
   members: [Size],
   costs: [Cost],
 ) -> List<Size> {
-  by_cost = prune(edit progress, members)
+  by_cost = prune_ranking(edit progress, members)
   hubs = demand.rank_hubs(edit progress, members, costs)
-  by_hubs = prune(edit progress, hubs)
+  by_hubs = prune_ranking(edit progress, hubs)
   cheaper_of(by_cost, by_hubs, costs)
 }
 

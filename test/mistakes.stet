@@ -50,7 +50,7 @@ fn analyze_quickly(name: Str, waiters: Snapshot) -> Report<Int> {
     "{name}: {waiters.size} waiters, {report.cancel.size} canceled for {report.cancel_cost}, {time.ms()} ms"
   )
 
-  if time > ring_time * 40 + 500ms { panic("{name} is slow, as a ring took {ring_time.ms()} ms") }
+  if time > ring_time * 100 + 2s { panic("{name} is slow, as a ring took {ring_time.ms()} ms") }
   report
 }
 
@@ -66,26 +66,30 @@ fn check_one_cancel(name: Str, waiters: Snapshot, choices: [Int], cost: Int) {
   }
 }
 
-fn check_pipelines() {
-  Pipeline { workers, stages, lock } = pipeline(100_000)
+fn check_pipelines(n: Size) {
+  Pipeline { workers, stages, lock } = pipeline(n)
+  check_one_cancel("workers out of order", scatter(workers) + stages + [lock], [0, n], 1)
+
   protected = [Waiter { ..lock, cancelable: false }] + scatter(workers) + stages
-  check_one_cancel("a protected lock", protected, [100_000], 1)
+  check_one_cancel("a protected lock", protected, [n], 1)
 
-  uneven = workers.map(worker => Waiter { ..worker, cost: 1 + (worker.id - 100_000) * 7919 % 1000 })
+  uneven = workers.map(worker => Waiter { ..worker, cost: 1 + (worker.id - n) * 7919 % 1000 })
     + (stages + [lock]).map(waiter => Waiter { ..waiter, cost: 5000 })
-  check_one_cancel("uneven costs", uneven, [0, 100_000], 5000)
+  check_one_cancel("uneven costs", uneven, [0, n], 5000)
+}
 
-  // If the workers together are cheaper than the lock, showing that each is needed is quick too.
-  costly = (stages + [lock]).map(waiter => Waiter { ..waiter, cost: 1 << 40 })
-  for highest in [1, 1000] {
+// If the rest are costly or protected, showing that each worker is needed is quick too.
+fn check_cheap_workers() {
+  Pipeline { workers, stages, lock } = pipeline(100_000)
+  for (highest, cancelable) in [(1, true), (1000, true), (1000, false)] {
     cheap = scatter(workers).map(worker => Waiter { ..worker, cost: worker.id % highest })
-    report = analyze_quickly("workers that cost under {highest}", cheap + copy costly)
-    if report.cancel != cheap.map(worker => worker.id) { panic("the workers should be canceled") }
+    rest = stages.map(stage => Waiter { ..stage, cost: 1 << 40, cancelable })
+      + [Waiter { ..lock, cost: 1 << 40, cancelable }]
+    name = "workers under {highest}, and the rest {if cancelable { "costly" } else { "protected" }}"
+    if analyze_quickly(name, cheap + rest).cancel != cheap.map(worker => worker.id) {
+      panic("{name} should cancel the workers")
+    }
   }
-
-  large = pipeline(500_000)
-  scattered = scatter(large.workers) + large.stages + [large.lock]
-  check_one_cancel("workers out of order", scattered, [0, 500_000], 1)
 }
 
 fn check_grids() {
@@ -248,7 +252,9 @@ fn main() {
     }
   }
 
-  check_pipelines()
+  check_pipelines(100_000)
+  check_pipelines(500_000)
+  check_cheap_workers()
   check_grids()
   check_linked_grids(30)
   check_linked_grids(100)

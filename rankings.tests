@@ -26,3 +26,16 @@ test "a ranking that wins keeps what pruning would, and one that keeps few is ne
     expect progress.order.is_empty()
   }
 }
+
+test "a long ranking keeps what pruning would, whether or not most are needed" {
+  (size, self_waits) = (most_pruned_in_full + 1, each(0.0, 0.99, 1.0))
+  var rng = random.new(1)
+  circuit = Circuit(size, List.filled_by(size, number => Gate {
+    need: 2,
+    inputs: [if rng.chance(self_waits) { number } else { rng.below(size) }, rng.below(size)],
+  }))
+
+  var progress = Progress(circuit), ranking = List<Size>.filled_by(size, at => at)
+  rng.shuffle(edit ranking)
+  expect prune_ranking(edit progress, ranking).sorted() == prune(edit progress, ranking).sorted()
+}

@@ -1,5 +1,5 @@
-// Tries to beat a short answer for a large core, in a few passes over it. Pruning a ranking in full
-// can take a pass for each member that it keeps, only for those to cost more than that answer.
+// Prunes the rankings of a large core's members. Done plainly, that can take a pass over the core
+// for each member that's kept, only for those to cost more than an answer that's in hand.
 
 import ./condense { inputs_first }
 import ./progress { Progress }
@@ -7,7 +7,11 @@ import ./prune { prune }
 import ./stuck { Cost }
 import ./victims { total_cost }
 
+// For a core up to this size, even quadratic time is only a millisecond or two.
+pub const most_pruned_in_full = 2000
+
 const most_passes = 8
+const samples = 4
 
 // Returns what `prune` would keep of a ranking that frees the core, or none if that doesn't soon
 // prove to cost less than `cost_to_beat`. It leaves `progress` as it found it.
@@ -32,7 +36,7 @@ pub fn challenge(
 
   progress.rewind(mark)
   enough = untried + kept
-  if total_cost(enough, costs) < cost_to_beat { prune_winner(edit progress, enough) } else { none }
+  if total_cost(enough, costs) < cost_to_beat { prune_ranking(edit progress, enough) } else { none }
 }
 
 fn not_freed_by_earlier(edit progress: Progress, candidates: [Size]) -> List<Size> {
@@ -48,9 +52,21 @@ fn not_freed_by_earlier(edit progress: Progress, candidates: [Size]) -> List<Siz
   stuck
 }
 
-// Often all are needed, as a pipeline's workers are. That's far quicker to show, both here and when
-// they're pruned again at the end, if they're in order along the waits.
-fn prune_winner(edit progress: Progress, candidates: [Size]) -> List<Size> {
+// Returns what `prune` would keep, though perhaps in another order.
+//
+// Often all of a long list are needed, as a pipeline's workers are. That's far quicker to show,
+// both here and when they're pruned again at the end, if they're in order along the waits.
+pub fn prune_ranking(edit progress: Progress, ranking: [Size]) -> List<Size> {
+  if ranking.size <= most_pruned_in_full { return prune(edit progress, ranking) }
+
+  candidates = not_freed_by_earlier(edit progress, ranking)
+  for sample in 0..samples {
+    at = candidates.size * sample / samples
+    if progress.would_open(candidates[..at] + candidates[at + 1..], [candidates[at]]) {
+      return prune(edit progress, candidates)
+    }
+  }
+
   wanted = Set.of(candidates)
   var along_waits = Set.of(inputs_first(progress, candidates[..1]).filter(gate => wanted.has(gate)))
   along_waits.extend(candidates)

@@ -127,7 +127,7 @@ A core with more gets a heuristic's answer, which has no bound on its cost. On r
 ## Speed
 A million waiters in a chain, a ring, a star or many pairs took about a second, and under 1 GB, with or without protected waiters. Random priorities added about 0.3 s to such shapes, and a million jobs with priorities and random nested waits took under 3 s.
 
-A pipeline or a grid of a million with one mistaken wait took 1 to 2 s, in any order. With uneven costs and protected waiters too, those took up to 10 s, and other job graphs up to 17 s. A shuffled million in 32 to 10,000 linked grids took 13 to 27 s.
+A pipeline or a grid of a million with one mistaken wait took 1 to 2 s, in any order. With uneven costs or protected waiters too, those took up to 10 s, and other job graphs up to 17 s. A shuffled million in 32 to 10,000 linked grids took 13 to 27 s.
 
 Three things can take quadratic time:
 - **A large core in which many have to be canceled,** since showing that each is needed can take a pass over the core. A random tangle took 0.3 s for 10,000 waiters, and about a minute for 100,000.
@@ -135,14 +135,14 @@ Three things can take quadratic time:
 - **Unbreakable groups that only come apart one at a time,** for the same reason. That took 12 s for 10,000 of them, in one core that took 16 ms with nobody protected.
 
 ### The exact search
-**A core with k cancelable members and w waits can take 2^k × w steps, of up to 50 ns each.** To get w, count every `:on` and every nested condition of every member, protected or not. Add that up over the cores that are within the limit. At the default limit, it allows 3 ms for each wait, and each step up in the limit doubles it.
+**A core with k cancelable members and w waits can take 2^k × w steps, of up to 50 ns each.** To get w, count the condition of every member, protected or not, and every part at any depth, such as each `:on`. Add that up over the cores that are within the limit. At the default limit, it allows 3 ms for each wait, and each step up in the limit doubles it.
 
 | Snapshot | k | w | It took | With no search |
 |-|-|-|-|-|
-| A quorum of 16 behind a mesh of 100,000 protected waiters | 16 | 400,000 | 100 to 150 s | 0.5 s |
-| A quorum of 10 behind a mesh of a million | 10 | 4 million | 66 s | 14 s |
-| 16 waiters that each spell out "8 of these 16" as 12,870 alternatives | 16 | 1.9 million | 65 to 75 s | 0.2 s |
-| 10,000 groups of 17 that each need 9, with one of each protected | 16 | 2.9 million | 60 to 80 s | 3 s |
+| A quorum of 16 behind a mesh of 100,000 protected waiters | 16 | 500,000 | 90 to 150 s | 0.5 s |
+| A quorum of 10 behind a mesh of a million | 10 | 5 million | 40 to 70 s | 7 s |
+| 16 waiters that each spell out "8 of these 16" as 12,870 alternatives | 16 | 1.9 million | 40 to 75 s | 0.2 s |
+| 10,000 groups of 17 that each need 9, with one of each protected | 16 | 3.1 million | 60 to 80 s | 3 s |
 
 **To avoid it, lower `exact_up_to`** until the rule gives a time that you can afford. At 0 there's no search. It also helps to write a quorum as one `:at_least`. Protecting a waiter can bring its core within the limit, as in the last row, and so make it slower.
 

@@ -64,6 +64,30 @@ test "a deadlock that also waits on another is a core of its own" {
   expect report.cores == [["x", "y"], ["a", "b"]]
 }
 
+test "deadlocks that wait on each other both ways are one core" {
+  report = analyze([
+    waiter("x", :all_of(on_each("y a")), 4),
+    waiter("y", :on("x")),
+    waiter("a", :all_of(on_each("b x")), 5),
+    waiter("b", :on("a")),
+  ])
+
+  expect report.cores == [["x", "y", "a", "b"]]
+  expect report.cancel == ["x", "b"] and report.cancel_cost == 5
+  expect report.after_cancel == ["y", "a"]
+}
+
+test "a wait that can't help still pulls its waiter into the core" {
+  report = analyze([
+    waiter("a", :at_least(3, on_each("b c")), 9),
+    waiter("b", :on("a")),
+    waiter("c", :on("a")),
+  ])
+
+  expect report.cores == [["a", "b", "c"]] and report.bystanders.is_empty()
+  expect report.cancel == ["a"] and report.cancel_cost == 9 and report.after_cancel == ["b", "c"]
+}
+
 test "a wait in a part that's already met doesn't pull anyone into a core" {
   report = analyze([
     waiter("a", :all_of([:on("b"), :any_of(on_each("c running"))])),
@@ -197,6 +221,18 @@ test "of two waiters that every circle passes through, the cheaper is canceled" 
 test "a waiter that can never proceed is canceled, though another is cheaper" {
   report = analyze([waiter("a", :all_of([:any_of([]), :on("b")]), 9), waiter("b", :on("a"))])
   expect report.cancel == ["a"]
+}
+
+test "an unknown id is refused even in a condition that asks for nothing" {
+  expect analyze<Int>([Waiter { id: 1, waits: :at_least(0, [:on(9)]) }]) fails :unknown(1, 9)
+}
+
+test "a repeated id is reported ahead of an unknown one that comes before it" {
+  expect analyze<Int>([
+    Waiter { id: 1, waits: :on(9) },
+    Waiter { id: 2 },
+    Waiter { id: 2 },
+  ]) fails :duplicate(2)
 }
 
 type Transaction { node: Int, name: Text }

@@ -63,6 +63,23 @@ test "a protected waiter's priority counts like anyone else's" {
   expect report.still_stuck.map(left => left.id) == ["p", "q", "w"]
 }
 
+test "priorities beside an unbreakable group only order those who can proceed" {
+  report = analyze([
+    Waiter { ..waiter("p", 0, :on("p")), cancelable: false },
+    waiter("x", 0, :on("x")),
+    waiter("low", 1, :on("x")),
+    waiter("either", 5, :any_of(on_each("p x"))),
+    waiter("both", 9, :all_of(on_each("p x"))),
+  ])
+
+  expect report.cores == [["p"], ["x"]]
+  expect report.bystanders.map(bystander => bystander.id) == ["low", "either", "both"]
+  expect report.bystanders.map(bystander => bystander.nearest_core) == [1, 0, 0]
+  expect report.cancel == ["x"] and report.after_cancel == ["either", "low"]
+  expect report.still_stuck.map(left => left.id) == ["p", "both"]
+  expect report.still_stuck.all(left => left.blocked_by == ["p"])
+}
+
 test "a large snapshot is listed by priority" {
   free = analyze(List<Waiter<Int>>.filled_by(100_000, id => Waiter { id, priority: id % 10 })).free
   expect free.size == 100_000 and free[..3] == [9, 19, 29]

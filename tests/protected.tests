@@ -80,6 +80,34 @@ test "nobody is canceled for a circle that passes through an unbreakable group" 
   expect still_stuck(report) == "p (q, x), q (p), x (p)"
 }
 
+test "releasing only part of an unbreakable group can leave a deadlock for the next call" {
+  (p, job) = (protected("p", :all_of(on_each("q job"))), waiter("job", :on("p")))
+  before = analyze([p, protected("q", :on("p")), job])
+  expect before.plans.map(plan => plan.unbreakable) == [[["p", "q"]]] and before.cancel.is_empty()
+
+  after = analyze([p, protected("q"), job])
+  expect after.free == ["q"] and after.cores == [["p", "job"]]
+  expect after.plans[0].unbreakable.is_empty()
+  expect after.cancel == ["job"] and after.after_cancel == ["p"]
+}
+
+test "at a limit of 0, only a core with nobody to cancel has an exact plan" {
+  waiters: List<Waiter<Text>> = [
+    protected("p", :on("q")),
+    protected("q", :on("p")),
+    waiter("x", :on("y"), 2),
+    waiter("y", :on("x"), 3),
+  ]
+
+  report = analyze(waiters, exact_up_to: 0)
+  expect report.plans == [
+    Plan { cancel: [], cost: 0, is_exact: true, unbreakable: [["p", "q"]] },
+    Plan { cancel: ["x"], cost: 2, is_exact: false, unbreakable: [] },
+  ]
+
+  expect report.after_cancel == ["y"] and still_stuck(report) == "p (q), q (p)"
+}
+
 test "one core can hold two unbreakable groups and a deadlock that can be broken" {
   report = analyze([
     protected("p", :all_of(on_each("p x"))),

@@ -2,29 +2,29 @@
 
 pub module
 
-import ./bystanders { blockers, trace_bystanders }
-import ./circuit { compile }
-import ./cores { find_cores }
-import ./deadlocks { cores_cover_deadlocks, freed_are_not_stuck, knot_is_deadlock }
-import ./encoding {
+import ./cancel/victims { choose_victims, total_cost }
+import ./proofs/deadlocks { cores_cover_deadlocks, freed_are_not_stuck, knot_is_deadlock }
+import ./proofs/encoding {
   core_is_stuck, earned_gates_release, ids_among, is_circuit_of, none_can_be_spared,
   shut_gate_is_stuck,
 }
-import ./gates { earned_are_freed, frees, frees_all, gates_where, is_earned, is_settled }
-import ./progress { Progress }
-import ./protection {
+import ./proofs/gates { earned_are_freed, frees, frees_all, gates_where, is_earned, is_settled }
+import ./proofs/protection {
   every_group_has_a_plan, groups_are_protected_deadlocks, groups_cover_protected_deadlocks,
   groups_do_not_overlap, listed_members, lists_groups_of, person_is_needed,
 }
-import ./reordering { ids_are_reordered, same_given, urgent_gates_go_first }
-import ./shares { has_share_of, plan_costs_add_up, plans_fit_cores }
-import ./tally {
+import ./proofs/reordering { ids_are_reordered, same_given, urgent_gates_go_first }
+import ./proofs/shares { has_share_of, plan_costs_add_up, plans_fit_cores }
+import ./proofs/tally {
   are_apart, costs_add_up, distinct_are_few, flattened_is_joined, four_lists_have_everyone,
   ids_of_waiters, joined_ids, joined_once_are_apart, three_lists_have_everyone,
 }
-import ./unbreakable { are_largest_protected, find_unbreakable }
-import ./urgency { by_urgency }
-import ./victims { choose_victims, total_cost }
+import ./steps/bystanders { blockers, trace_bystanders }
+import ./steps/circuit { compile }
+import ./steps/cores { find_cores }
+import ./steps/progress { Progress }
+import ./steps/unbreakable { are_largest_protected, find_unbreakable }
+import ./steps/urgency { by_urgency }
 
 // What a waiter needs before it can proceed. Conditions nest to any depth.
 pub type Condition<Id> =

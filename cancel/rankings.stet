@@ -1,10 +1,10 @@
 // Prunes the rankings of a large core's members. Done plainly, that can take a pass over the core
 // for each member that's kept, only for those to cost more than an answer that's in hand.
 
+import ../steps/progress { Progress }
+import ../stuck { Cost }
 import ./condense { inputs_first }
-import ./progress { Progress }
 import ./prune { prune }
-import ./stuck { Cost }
 import ./victims { total_cost }
 
 // For a core up to this size, even quadratic time is only a millisecond or two.

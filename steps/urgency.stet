@@ -1,10 +1,10 @@
 // Reorders gates that have opened, so that the most urgent come as early as their inputs allow.
 
-import ./circuit { Circuit, Gate }
-import ./gates {
+import ../proofs/gates {
   earned_are_freed, frees, is_earned, is_settled, is_supplied, supply, supply_grows,
   supply_of_one_more,
 }
+import ./circuit { Circuit, Gate }
 import ./progress { Progress, has_counted }
 
 // The progress's order, except that from this place on, the most urgent gate that can open is

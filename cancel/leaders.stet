@@ -2,8 +2,8 @@
 // frees all who are behind it.
 
 import random
-import ./progress { Progress }
-import ./stuck { Cost }
+import ../steps/progress { Progress }
+import ../stuck { Cost }
 
 // If every wait has to be met, the search opens each gate about ln(n) times at worst. But a gate
 // that has many ways to open, and all that's behind it, could be opened for each of them.

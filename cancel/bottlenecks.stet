@@ -4,8 +4,8 @@
 // follows the waits at random keeps coming back to it.
 
 import random
-import ./progress { Progress }
-import ./stuck { Cost }
+import ../steps/progress { Progress }
+import ../stuck { Cost }
 
 // These trade time, which test/scale.stet measures, against cost, which tests/culprits.tests does.
 const most_walks = 256

@@ -1,7 +1,7 @@
 // Lemmas for counting up the waiters in a report. Nothing here is compiled.
 
+import ../stuck { Cost, Waiter, cost_of, has_unique_ids, is_everyone_once, joined }
 import ./encoding { ids_among }
-import ./stuck { Cost, Waiter, cost_of, has_unique_ids, is_everyone_once, joined }
 
 pub proof fn joined_counts(groups: [List<Size>]) {
   claim every gate: Size {

@@ -1,5 +1,5 @@
-import ./circuit { compile }
-import ./stuck { Waiter }
+import ../steps/circuit { compile }
+import ../stuck { Waiter }
 
 test "whoever a proposal would leave stuck is added to it" {
   circuit = compile<Int>([

@@ -1,6 +1,6 @@
-// Why the rounds in cores.stet end with the deadlocks. Nothing here is compiled.
+// Why the rounds in steps/cores.stet end with the deadlocks. Nothing here is compiled.
 
-import ./circuit { Gate }
+import ../steps/circuit { Gate }
 import ./gates {
   earned_are_freed, frees_all, gates_where, is_closed, is_earned, is_knot, is_looser, is_nested,
   is_settled, is_supplied, labels_connect, labels_descend, leaves_knot, looser_opens_more, reaches,

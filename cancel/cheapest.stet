@@ -1,7 +1,7 @@
 // Finds the very cheapest way to free a small core, by branch and bound.
 
-import ./progress { Progress }
-import ./stuck { Cost }
+import ../steps/progress { Progress }
+import ../stuck { Cost }
 
 type Search {
   costs: [Cost],

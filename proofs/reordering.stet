@@ -1,14 +1,14 @@
 // Lemmas for lists of waiters that priorities have reordered. Nothing here is compiled.
 
-import ./circuit { Gate }
-import ./encoding { encodes, ids_among, is_circuit_of, met_is_supplied }
-import ./gates { is_supplied }
-import ./stuck {
+import ../steps/circuit { Gate }
+import ../steps/urgency { is_most_urgent }
+import ../stuck {
   Condition, Waiter, has_unique_ids, is_as_urgent_as_any_ready, is_met, is_release_order, is_stuck,
   is_urgent_order,
 }
+import ./encoding { encodes, ids_among, is_circuit_of, met_is_supplied }
+import ./gates { is_supplied }
 import ./tally { id_count }
-import ./urgency { is_most_urgent }
 
 pub proof fn ids_are_reordered<Id: Key>(waiters: [Waiter<Id>], gates: [Size], others: [Size]) {
   require has_unique_ids(waiters) and is_permutation(gates, others)

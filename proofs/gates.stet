@@ -4,7 +4,7 @@
 // position with `has` needs that bound, here and in the other files. The prover would infer it, but
 // not for a program that imports this package, so it has to be written out.
 
-import ./circuit { Gate }
+import ../steps/circuit { Gate }
 
 // How many of these inputs are open.
 pub spec fn supply(inputs: [Size], open: [Size]) -> Int { inputs.count(input => open.has(input)) }

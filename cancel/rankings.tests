@@ -1,5 +1,5 @@
 import random
-import ./circuit { Circuit, Gate }
+import ../steps/circuit { Circuit, Gate }
 
 // `analyze` only challenges in large cores, where no model can check it.
 test "a ranking that wins keeps what pruning would, and one that keeps few is never missed" {

@@ -4,20 +4,20 @@
 // stuck gates into strongly connected components, counts every wait that leaves a component as met,
 // and sees what opens. That can break a component up, so it repeats until nothing more does.
 
-import ./circuit { Circuit, Gate }
-import ./components { component_labels }
-import ./gates {
+import ../proofs/gates {
   earned_are_freed, frees, frees_all, is_earned, is_knot, is_looser, is_looser_gate, is_nested,
   looser_opens_more, stays_shut,
 }
-import ./isolation { is_cut, is_isolated }
-import ./knots {
+import ../proofs/isolation { is_cut, is_isolated }
+import ../proofs/knots {
   Round, component_is_knot, components_cover_knots, covers_knots, is_component, is_round,
   isolated_stands_in, more_opened, nothing_more_opened, stands_in_for,
 }
+import ../proofs/tally { distinct_are_few, joined_counts }
+import ../stuck { joined }
+import ./circuit { Circuit, Gate }
+import ./components { component_labels }
 import ./progress { Progress }
-import ./stuck { joined }
-import ./tally { distinct_are_few, joined_counts }
 
 pub data Cores {
   // Each core's waiters, in the snapshot's order. The cores are in order of their first members.

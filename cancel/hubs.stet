@@ -1,7 +1,7 @@
 // Ranks a core's members by how many circles of waiting they're likely to be on, for their cost.
 
-import ./progress { Progress }
-import ./stuck { Cost }
+import ../steps/progress { Progress }
+import ../stuck { Cost }
 
 // For each gate, how many times it's waited on by gates that are still shut.
 pub type Demand { counts: List<Int> }

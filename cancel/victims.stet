@@ -1,18 +1,18 @@
 // Chooses whom to cancel. Each core is a problem of its own, since it stays stuck until its own
 // members are canceled, whatever happens outside it.
 
+import ../proofs/gates { earned_are_freed, frees, frees_all, is_settled, stays_shut }
+import ../steps/cores { Cores }
+import ../steps/progress { Progress }
+import ../steps/unbreakable { cancelable_gates }
+import ../stuck { Cost }
 import ./bottlenecks { find_bottlenecks }
 import ./cheapest { find_cheaper }
 import ./condense { condense }
-import ./cores { Cores }
-import ./gates { earned_are_freed, frees, frees_all, is_settled, stays_shut }
 import ./hubs { Demand }
 import ./leaders { find_leaders }
-import ./progress { Progress }
 import ./prune { prune }
 import ./rankings { challenge, most_pruned_in_full, prune_ranking }
-import ./stuck { Cost }
-import ./unbreakable { cancelable_gates }
 
 // A short answer is quick to prune, and is far shorter than a tangle's, whose rankings are too
 // close to be told apart until they're pruned in full.

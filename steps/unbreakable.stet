@@ -1,12 +1,14 @@
 // Finds the deadlocks that no canceling can break. They're the cores that would be left if every
 // cancelable waiter were released.
 
+import ../proofs/gates {
+  frees_all, gates_where, is_closed, is_knot, is_nested, is_settled, leaves_knot,
+}
+import ../proofs/knots { covers_knots }
+import ../stuck { joined }
 import ./circuit { Circuit, Gate }
 import ./cores { Cores, find_cores }
-import ./gates { frees_all, gates_where, is_closed, is_knot, is_nested, is_settled, leaves_knot }
-import ./knots { covers_knots }
 import ./progress { Progress }
-import ./stuck { joined }
 
 // Returns the largest deadlocks of protected waiters, ordered as the cores and their members are.
 pub fn find_unbreakable(cores: Cores, is_cancelable: [Bool]) -> List<List<Size>> {

@@ -4,8 +4,8 @@
 // The package `graph` can do this too, but it claims nothing about its components, and the proofs
 // about cores rest on these.
 
+import ../proofs/gates { is_closed, labels_connect, labels_descend }
 import ./circuit { Gate }
-import ./gates { is_closed, labels_connect, labels_descend }
 import ./progress { Progress }
 
 // Labels each shut gate with its component, counting from 1. An open gate's label is 0.

@@ -1,8 +1,8 @@
 // Why the plans divide the cancel set and its cost among the cores. Nothing here is compiled.
 
+import ../stuck { Cost, Plan, Waiter, cancelable_ids, cost_of, has_unique_ids, is_plan_for, joined }
 import ./encoding { ids_among }
 import ./protection { lists_groups_of }
-import ./stuck { Cost, Plan, Waiter, cancelable_ids, cost_of, has_unique_ids, is_plan_for, joined }
 import ./tally { are_apart, costs_add_up, joined_counts, joined_once_are_apart }
 
 spec fn share_of(core: [Size], victims: [Size]) -> [Size] {

@@ -2,9 +2,11 @@
 // enough of its inputs have. The first gates stand for the waiters, in the snapshot's order, and
 // the inner gates after them stand for the conditions that are nested inside those.
 
-import ./encoding { circuit_is_well_formed, gate_encodes, inputs_encode, is_circuit_of, is_waiter }
-import ./gates { is_nested, is_wired }
-import ./stuck {
+import ../proofs/encoding {
+  circuit_is_well_formed, gate_encodes, inputs_encode, is_circuit_of, is_waiter,
+}
+import ../proofs/gates { is_nested, is_wired }
+import ../stuck {
   Condition, Problem, Waiter, has_unique_ids, is_problem_of, is_well_formed, names, names_only,
 }
 

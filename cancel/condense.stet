@@ -4,8 +4,8 @@
 // The exact search opens and shuts the gates thousands of times, so this merges as many of them as
 // it easily can. A lock, or a chain of any length, leaves no gate at all.
 
-import ./circuit { Circuit, Gate }
-import ./progress { Progress }
+import ../steps/circuit { Circuit, Gate }
+import ../steps/progress { Progress }
 
 // Copying longer lists of inputs from gate to gate could take quadratic time.
 const most_copied_inputs = 32

@@ -1,5 +1,5 @@
-import ./circuit { compile }
-import ./stuck { Waiter }
+import ../steps/circuit { compile }
+import ../stuck { Waiter }
 
 // Through `analyze`, a heuristic would get this right first, and hide a search that didn't.
 test "with no guess to start from, the search finds a cheapest set of any size" {

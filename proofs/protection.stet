@@ -1,16 +1,16 @@
 // Carries what's known about the unbreakable groups over to the waiters and the plans. Nothing here
 // is compiled.
 
-import ./circuit { Gate }
-import ./deadlocks { deadlock_is_knot, freed_are_not_stuck, gates_of, knot_is_deadlock }
-import ./encoding { encodes, ids_among, is_circuit_of, shut_gate_is_stuck }
-import ./gates { frees_all, is_knot, leaves_knot }
-import ./stuck {
+import ../steps/circuit { Gate }
+import ../steps/unbreakable { are_largest_protected, is_protected_knot }
+import ../stuck {
   Condition, Plan, Waiter, cancelable_ids, has_no_overlap, has_unique_ids, is_in_a_group,
   is_protected_deadlock, is_stuck, joined, unbreakable_ids,
 }
+import ./deadlocks { deadlock_is_knot, freed_are_not_stuck, gates_of, knot_is_deadlock }
+import ./encoding { encodes, ids_among, is_circuit_of, shut_gate_is_stuck }
+import ./gates { frees_all, is_knot, leaves_knot }
 import ./tally { are_apart }
-import ./unbreakable { are_largest_protected, is_protected_knot }
 
 // The list has the ids of just those groups that start in this core.
 pub spec fn lists_groups_of<Id: Key>(

@@ -1,11 +1,13 @@
 // What it means for a circuit to stand for a snapshot, and how facts about its gates carry over to
 // the waiters. Nothing here is compiled.
 
-import ./circuit { Gate }
-import ./gates {
-  count_grows, is_earned, is_settled, is_looser, is_supplied, stays_shut, stricter_stays_shut,
+import ../steps/circuit { Gate }
+import ../stuck {
+  Condition, Waiter, has_unique_ids, is_met, is_release_order, is_stuck, names_only,
 }
-import ./stuck { Condition, Waiter, has_unique_ids, is_met, is_release_order, is_stuck, names_only }
+import ./gates {
+  count_grows, is_earned, is_looser, is_settled, is_supplied, stays_shut, stricter_stays_shut,
+}
 
 pub spec fn is_circuit_of<Id: Key>(waiters: [Waiter<Id>], gates: [Gate]) -> Bool {
   waiters.size <= gates.size <= 1 << 48

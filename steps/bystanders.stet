@@ -1,7 +1,7 @@
 // Explains what each stuck waiter outside the cores is caught behind.
 
+import ../stuck { joined }
 import ./progress { Progress }
-import ./stuck { joined }
 
 // A bystander, with positions in the snapshot in place of ids.
 pub data Trace { waiter: Size, blocked_by: List<Size>, nearest_core: Size }

@@ -1,7 +1,7 @@
 // What happens to a circuit when the waits between its components are counted as met. Nothing here
 // is compiled.
 
-import ./circuit { Gate }
+import ../steps/circuit { Gate }
 import ./gates {
   earned_are_freed, frees_all, gates_where, is_earned, is_settled, is_supplied, labels_descend,
   supply,

@@ -1,7 +1,9 @@
 // Opens a circuit's gates as their needs are met, in time linear in the inputs that this touches.
 
+import ../proofs/gates {
+  is_earned, is_settled, is_supplied, supply, supply_grows, supply_of_one_more,
+}
 import ./circuit { Circuit, Gate }
-import ./gates { is_earned, is_settled, is_supplied, supply, supply_grows, supply_of_one_more }
 
 // Between calls, every gate that can open has opened.
 pub type Progress {

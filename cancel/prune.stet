@@ -1,7 +1,7 @@
 // Cuts a list of waiters to cancel down to those that are needed.
 
-import ./gates { earned_are_freed, frees, is_settled, stays_shut, stays_shut_with_fewer }
-import ./progress { Progress }
+import ../proofs/gates { earned_are_freed, frees, is_settled, stays_shut, stays_shut_with_fewer }
+import ../steps/progress { Progress }
 
 // Returns some of the candidates, which free all the rest, and none of which is freed by the
 // others. Where there's a choice it keeps the earlier ones. It leaves `progress` as it found it.

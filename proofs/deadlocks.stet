@@ -1,18 +1,18 @@
 // Carries what's known about a circuit's cores over to the waiters. Nothing here is compiled.
 
-import ./circuit { Gate }
+import ../steps/circuit { Gate }
+import ../stuck {
+  Condition, Waiter, blocks_itself, everyone_but, has_unique_ids, is_deadlock, is_met,
+  is_only_blocked_by, is_release_order, is_stuck,
+}
 import ./encoding {
-  counts, encodes, ids_among, gate_encodes, is_circuit_of, met_by_inputs, met_is_open,
+  counts, encodes, gate_encodes, ids_among, is_circuit_of, met_by_inputs, met_is_open,
   shut_gate_is_stuck,
 }
 import ./gates {
   frees_all, gates_where, is_closed, is_knot, is_settled, is_supplied, leaves_knot, reaches,
 }
 import ./knots { covers_knots }
-import ./stuck {
-  Condition, Waiter, blocks_itself, everyone_but, has_unique_ids, is_deadlock, is_met,
-  is_only_blocked_by, is_release_order, is_stuck,
-}
 
 // The gates of these waiters, and the inner gates whose conditions they meet.
 spec fn opened_by<Id: Key>(

@@ -13,6 +13,7 @@ import ./gates {
   frees_all, gates_where, is_closed, is_knot, is_settled, is_supplied, leaves_knot, reaches,
 }
 import ./knots { covers_knots }
+import ./sizes { fits_in_memory }
 
 // The gates of these waiters, and the inner gates whose conditions they meet.
 spec fn opened_by<Id: Key>(
@@ -52,7 +53,8 @@ proof fn dead_end_is_settled<Id: Key>(
 proof fn order_runs_out<Id: Key>(waiters: [Waiter<Id>], given: [Id], order: [Id]) {
   spec left = waiters.count(waiter => not order.has(waiter.id))
 
-  require is_release_order(waiters, given, order) and order.size + left <= waiters.size <= 1 << 48
+  require fits_in_memory(waiters)
+  require is_release_order(waiters, given, order) and order.size + left <= waiters.size
 
   claim any longest: List<Id> {
     is_release_order(waiters, given, longest) and is_dead_end(waiters, given + longest)

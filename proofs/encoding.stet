@@ -8,9 +8,11 @@ import ../stuck {
 import ./gates {
   count_grows, is_earned, is_looser, is_settled, is_supplied, stays_shut, stricter_stays_shut,
 }
+import ./sizes { fits_in_memory }
 
 pub spec fn is_circuit_of<Id: Key>(waiters: [Waiter<Id>], gates: [Gate]) -> Bool {
-  waiters.size <= gates.size <= 1 << 48
+  fits_in_memory(gates)
+    and waiters.size <= gates.size
     and has_unique_ids(waiters)
     and any meanings: List<Condition<Id>> { encodes(waiters, meanings, gates) }
 }
@@ -21,7 +23,8 @@ pub spec fn encodes<Id: Key>(
   meanings: [Condition<Id>],
   gates: [Gate],
 ) -> Bool {
-  waiters.size <= gates.size <= 1 << 48
+  fits_in_memory(gates)
+    and waiters.size <= gates.size
     and meanings.size == gates.size
     and (every at, waiter in waiters { identical(meanings[at], waiter.waits) })
     and every number, gate in gates { gate_encodes(waiters, meanings, number, gate) }

@@ -1,10 +1,7 @@
 // The terms in which claims speak of a circuit's gates. Nothing here is compiled.
-//
-// A proof's lists can be of any size, but code's have at most 2^48 items. A lemma that looks for a
-// position with `has` needs that bound, here and in the other files. The prover would infer it, but
-// not for a program that imports this package, so it has to be written out.
 
 import ../steps/circuit { Gate }
+import ./sizes { fits_in_memory }
 
 // How many of these inputs are open.
 pub spec fn supply(inputs: [Size], open: [Size]) -> Int { inputs.count(input => open.has(input)) }
@@ -63,7 +60,7 @@ pub proof fn stays_shut_with_fewer(
   other_group: [Size],
   gate: Size,
 ) {
-  require gates.size <= 1 << 48
+  require fits_in_memory(gates)
     and stays_shut(gates, given, group, gate)
     and every forced in fewer_given { given.has(forced) }
   require every other in other_group { given.has(other) or group.has(other) }
@@ -89,7 +86,7 @@ pub proof fn stricter_stays_shut(
   group: [Size],
   gate: Size,
 ) {
-  require loose.size <= 1 << 48
+  require fits_in_memory(loose)
     and is_looser(loose, strict)
     and stays_shut(loose, given, group, gate)
   claim stays_shut(strict, given, group, gate)
@@ -97,7 +94,7 @@ pub proof fn stricter_stays_shut(
 
 // Gates that opened by themselves are in every settled set, even of a looser circuit.
 pub proof fn looser_opens_more(loose: [Gate], strict: [Gate], open: [Size], order: [Size]) {
-  require max(loose.size, open.size) <= 1 << 48
+  require fits_in_memory(loose) and fits_in_memory(open)
   require is_looser(loose, strict) and is_settled(loose, open)
   require every at in 0..order.size { is_earned(strict, order, at) }
   claim every gate in order { open.has(gate) }
@@ -177,7 +174,7 @@ pub spec fn frees_all(gates: [Gate], waiter_count: Size, given: [Size]) -> Bool 
 
 // Gates that are earned are freed by those that were forced before them.
 pub proof fn earned_are_freed(gates: [Gate], order: [Size], start: Int) {
-  require gates.size <= 1 << 48
+  require fits_in_memory(gates)
   require 0 <= start <= order.size and every at in start..order.size { is_earned(gates, order, at) }
   claim frees(gates, order[..start], order)
   decreases order.size

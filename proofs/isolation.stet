@@ -6,6 +6,7 @@ import ./gates {
   earned_are_freed, frees_all, gates_where, is_earned, is_settled, is_supplied, labels_descend,
   supply,
 }
+import ./sizes { fits_in_memory }
 
 // An input is kept if it's an inner gate, or a waiter in the gate's own component.
 pub spec fn is_kept(waiter_count: Size, labels: [Size], gate: Int, input: Size) -> Bool {
@@ -28,7 +29,8 @@ pub spec fn is_isolated(
   waiter_count: Size,
   labels: [Size],
 ) -> Bool {
-  waiter_count <= gates.size <= 1 << 48
+  fits_in_memory(gates)
+    and waiter_count <= gates.size
     and isolated.size == gates.size
     and labels.size == gates.size
     and every number in 0..gates.size {

@@ -6,6 +6,7 @@ import ./gates {
   is_settled, is_supplied, labels_connect, labels_descend, leaves_knot, looser_opens_more, reaches,
 }
 import ./isolation { cut_supply, freeing_carries_over, is_isolated, is_kept }
+import ./sizes { fits_in_memory }
 
 // One round: these gates opened, the rest were labeled, and their components were isolated.
 pub spec data Round {
@@ -18,7 +19,8 @@ pub spec data Round {
 
 pub spec fn is_round(round: Round) -> Bool {
   Round { waiter_count, gates, open, labels, isolated } = round
-  max(gates.size, open.size) <= 1 << 48
+  fits_in_memory(gates)
+    and fits_in_memory(open)
     and is_nested(gates, waiter_count)
     and (every at in 0..open.size { is_earned(gates, open, at) })
     and labels_descend(gates, open, labels)
@@ -31,7 +33,7 @@ spec fn label_of(round: Round, gate: Size) -> Size { round.labels.get(gate) else
 
 // What's learned from the loose circuit is true of the original.
 pub spec fn stands_in_for(loose: [Gate], original: [Gate], waiter_count: Size) -> Bool {
-  original.size <= 1 << 48
+  fits_in_memory(original)
     and is_looser(loose, original)
     and is_nested(loose, waiter_count)
     and (every given: List<Size> {
@@ -44,7 +46,7 @@ pub spec fn stands_in_for(loose: [Gate], original: [Gate], waiter_count: Size) -
 
 proof fn isolating_makes_no_knot(round: Round, open: [Size], group: [Size]) {
   require is_round(round) and leaves_knot(round.isolated, round.waiter_count, open, group)
-  require open.size <= 1 << 48
+  require fits_in_memory(open)
   claim leaves_knot(round.gates, round.waiter_count, open, group)
 
   prove every part: List<Size> {

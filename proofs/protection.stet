@@ -10,6 +10,7 @@ import ../stuck {
 import ./deadlocks { deadlock_is_knot, freed_are_not_stuck, gates_of, knot_is_deadlock }
 import ./encoding { encodes, ids_among, is_circuit_of, shut_gate_is_stuck }
 import ./gates { frees_all, is_knot, leaves_knot }
+import ./sizes { fits_in_memory }
 import ./tally { are_apart }
 
 // The list has the ids of just those groups that start in this core.
@@ -72,7 +73,7 @@ pub proof fn listed_members<Id: Key>(
   plans: [Plan<Id>],
 ) {
   require has_unique_ids(waiters)
-    and waiters.size <= 1 << 48
+    and fits_in_memory(waiters)
     and lists_groups(waiters, groups, plans)
   claim every at in 0..waiters.size {
     unbreakable_ids(plans).has(waiters[at].id) == joined(groups).has(at)

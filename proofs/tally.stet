@@ -2,6 +2,7 @@
 
 import ../stuck { Cost, Waiter, cost_of, has_unique_ids, is_everyone_once, joined }
 import ./encoding { ids_among }
+import ./sizes { fits_in_memory }
 
 pub proof fn joined_counts(groups: [List<Size>]) {
   claim every gate: Size {
@@ -80,7 +81,7 @@ pub proof fn three_lists_have_everyone<Id: Key>(
   second: [Size],
   third: [Size],
 ) {
-  require has_unique_ids(waiters) and waiters.size <= 1 << 48
+  require has_unique_ids(waiters) and fits_in_memory(waiters)
   require every at in 0..waiters.size {
     first.count_of(at) + second.count_of(at) + third.count_of(at) == 1
   }
@@ -102,7 +103,7 @@ pub proof fn four_lists_have_everyone<Id: Key>(
   third: [Size],
   fourth: [Size],
 ) {
-  require has_unique_ids(waiters) and waiters.size <= 1 << 48
+  require has_unique_ids(waiters) and fits_in_memory(waiters)
   require every at in 0..waiters.size {
     first.count_of(at) + second.count_of(at) + third.count_of(at) + fourth.count_of(at) == 1
   }

@@ -5,6 +5,7 @@ import ../proofs/gates {
   frees_all, gates_where, is_closed, is_knot, is_nested, is_settled, leaves_knot,
 }
 import ../proofs/knots { covers_knots }
+import ../proofs/sizes { fits_in_memory }
 import ../stuck { joined }
 import ./circuit { Circuit, Gate }
 import ./cores { Cores, find_cores }
@@ -74,7 +75,8 @@ pub spec fn are_largest_protected(
 
 // The circuits only differ in that the cancelable waiters need nothing.
 spec fn is_released(released: [Gate], gates: [Gate], is_cancelable: [Bool]) -> Bool {
-  is_cancelable.size <= gates.size <= 1 << 48
+  fits_in_memory(gates)
+    and is_cancelable.size <= gates.size
     and released.size == gates.size
     and every number, gate in gates {
       released[number].inputs == gate.inputs

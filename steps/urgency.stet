@@ -4,6 +4,7 @@ import ../proofs/gates {
   earned_are_freed, frees, is_earned, is_settled, is_supplied, supply, supply_grows,
   supply_of_one_more,
 }
+import ../proofs/sizes { fits_in_memory }
 import ./circuit { Circuit, Gate }
 import ./progress { Progress, has_counted }
 
@@ -172,7 +173,7 @@ spec fn is_first_ranked(gates: [Gate], ranked: [Size], order: [Size], at: Int) -
 
 // No gate that could open at this place in the order is more urgent than the one that does.
 pub spec fn is_most_urgent(gates: [Gate], priorities: [Int], order: [Size], at: Int) -> Bool {
-  gates.size <= 1 << 48 and 0 <= at < order.size and every number, gate in gates {
+  fits_in_memory(gates) and 0 <= at < order.size and every number, gate in gates {
     if not order[..at].has(number) and is_supplied(gate, order[..at]) {
       order[at] >= priorities.size
         or (number < priorities.size and priorities[number] <= priorities[order[at]])

@@ -8,7 +8,9 @@ import ./proofs/encoding {
   core_is_stuck, earned_gates_release, ids_among, is_circuit_of, none_can_be_spared,
   shut_gate_is_stuck,
 }
-import ./proofs/gates { earned_are_freed, frees, frees_all, gates_where, is_earned, is_settled }
+import ./proofs/gates {
+  earned_are_freed, frees, frees_all, gates_where, gates_where_has_each_once, is_earned, is_settled,
+}
 import ./proofs/protection {
   every_group_has_a_plan, groups_are_protected_deadlocks, groups_cover_protected_deadlocks,
   groups_do_not_overlap, listed_members, lists_groups_of, person_is_needed,
@@ -16,8 +18,8 @@ import ./proofs/protection {
 import ./proofs/reordering { ids_are_reordered, same_given, urgent_gates_go_first }
 import ./proofs/shares { has_share_of, plan_costs_add_up, plans_fit_cores }
 import ./proofs/tally {
-  are_apart, costs_add_up, distinct_are_few, flattened_is_joined, four_lists_have_everyone,
-  ids_of_waiters, joined_ids, joined_once_are_apart, three_lists_have_everyone,
+  are_apart, costs_add_up, distinct_are_few, flattened_is_joined, ids_of_both, ids_of_waiters,
+  joined_ids, joined_once_are_apart, three_lists_have_everyone,
 }
 import ./steps/bystanders { blockers, trace_bystanders }
 import ./steps/circuit { compile }
@@ -448,13 +450,15 @@ fn cancel_all<Id: Key + Copy + Owned>(
   proof progress.lists_open_gates_once()
 
   // Every waiter's gate is in just one of those three parts of the order, or else it's shut.
-  spec shut = shut_among(progress, waiters.size)
+  spec shut = shut_waiters(progress)
+  proof gates_where_has_each_once(waiters.size, gate => not progress.order.has(gate))
   prove every at in 0..waiters.size {
     before.count_of(at) + forced.count_of(at) + freed.count_of(at) + shut.count_of(at) == 1
   }
 
   prove every at in 0..waiters.size { forced.has(at) == victims.has(at) }
-  proof four_lists_have_everyone(waiters, before, victims, freed, shut)
+  proof ids_of_both(waiters, before, victims)
+  proof three_lists_have_everyone(waiters, before + victims, freed, shut)
 
   prove progress.order[..first_freed] == before + forced
   prove every id: Id {
@@ -477,7 +481,7 @@ fn list_still_stuck<Id: Key + Copy + Owned>(
   progress: Progress,
 ) -> List<StillStuck<Id>> {
   proved require progress.circuit.waiter_count == waiters.size
-  claim result.map(left => left.id) == ids_among(waiters, shut_among(progress, waiters.size))
+  claim result.map(left => left.id) == ids_among(waiters, shut_waiters(progress))
   claim result.is_empty() == every at in 0..waiters.size { progress.is_open[at] }
   claim every left in result { names_only_shut(waiters, progress, left) }
 
@@ -506,17 +510,8 @@ spec fn is_shut<Id: Key>(waiters: [Waiter<Id>], progress: Progress, id: Id) -> B
   any at in 0..waiters.size { waiters[at].id == id and not progress.order.has(at) }
 }
 
-// The shut gates among the first so many.
-spec fn shut_among(progress: Progress, count: Size) -> [Size] {
-  claim every gate: Size {
-    result.count_of(gate) == Int(gate < count and not progress.order.has(gate))
-  }
-
-  decreases count
-
-  if count == 0 { return [] }
-  earlier = shut_among(progress, count - 1)
-  if progress.order.has(count - 1) { earlier } else { earlier + [count - 1] }
+spec fn shut_waiters(progress: Progress) -> [Size] {
+  gates_where(progress.circuit.waiter_count, gate => not progress.order.has(gate))
 }
 
 fn make_plans<Id: Key + Copy + Owned>(

@@ -2,6 +2,7 @@
 // members are canceled, whatever happens outside it.
 
 import ../proofs/gates { earned_are_freed, frees, frees_all, is_settled, stays_shut }
+import ../proofs/tally { cost_of_gates }
 import ../steps/cores { Cores }
 import ../steps/progress { Progress }
 import ../steps/unbreakable { cancelable_gates }
@@ -199,7 +200,7 @@ fn cheaper_of(take first: List<Size>, take second: List<Size>, costs: [Cost]) ->
 }
 
 pub fn total_cost(victims: [Size], costs: [Cost]) -> i128 {
-  claim result == victims.sum(victim => costs.get(victim) else 0)
+  claim result == cost_of_gates(costs, victims)
 
   victims.sum(victim => i128(costs[victim]))
 }

@@ -154,6 +154,17 @@ pub spec fn gates_where(count: Size, passes: fn(Size) -> Bool) -> [Size] {
   if passes(count - 1) { earlier + [count - 1] } else { earlier }
 }
 
+// As a claim on `gates_where`, this would slow down the proofs that don't need it.
+pub proof fn gates_where_has_each_once(count: Size, passes: fn(Size) -> Bool) {
+  claim every gate: Size {
+    gates_where(count, passes).count_of(gate) == Int(gate < count and passes(gate))
+  }
+
+  decreases count
+
+  if count > 0 { gates_where_has_each_once(count - 1, passes) }
+}
+
 // Forcing the given gates opens the freed ones.
 pub spec fn frees(gates: [Gate], given: [Size], freed: [Size]) -> Bool {
   every open: List<Size> {

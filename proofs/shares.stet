@@ -3,14 +3,10 @@
 import ../stuck { Cost, Plan, Waiter, cancelable_ids, cost_of, has_unique_ids, is_plan_for, joined }
 import ./encoding { ids_among }
 import ./protection { lists_groups_of }
-import ./tally { are_apart, costs_add_up, joined_counts, joined_once_are_apart }
+import ./tally { are_apart, cost_of_gates, costs_add_up, joined_counts, joined_once_are_apart }
 
 spec fn share_of(core: [Size], victims: [Size]) -> [Size] {
   core.filter(member => victims.has(member))
-}
-
-spec fn cost_of_gates(costs: [Cost], gates: [Size]) -> Int {
-  gates.sum(gate => costs.get(gate) else 0)
 }
 
 spec fn cancelable_count<Id: Key>(waiters: [Waiter<Id>], core: [Size]) -> Int {

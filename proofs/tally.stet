@@ -38,7 +38,7 @@ pub proof fn distinct_are_few(gates: [Size], count: Size) {
   pigeonhole_in_range(gates, gate => gate, 0, count)
 }
 
-proof fn ids_of_both<Id: Key>(waiters: [Waiter<Id>], first: [Size], second: [Size]) {
+pub proof fn ids_of_both<Id: Key>(waiters: [Waiter<Id>], first: [Size], second: [Size]) {
   claim ids_among(waiters, first + second) == ids_among(waiters, first) + ids_among(waiters, second)
   decreases second.size
 
@@ -96,23 +96,8 @@ pub proof fn three_lists_have_everyone<Id: Key>(
   }
 }
 
-pub proof fn four_lists_have_everyone<Id: Key>(
-  waiters: [Waiter<Id>],
-  first: [Size],
-  second: [Size],
-  third: [Size],
-  fourth: [Size],
-) {
-  require has_unique_ids(waiters) and fits_in_memory(waiters)
-  require every at in 0..waiters.size {
-    first.count_of(at) + second.count_of(at) + third.count_of(at) + fourth.count_of(at) == 1
-  }
-
-  spec ids = ids_among(waiters, first) + ids_among(waiters, second) + ids_among(waiters, third)
-  claim is_everyone_once(waiters, ids + ids_among(waiters, fourth))
-
-  ids_of_both(waiters, first, second)
-  three_lists_have_everyone(waiters, first + second, third, fourth)
+pub spec fn cost_of_gates(costs: [Cost], gates: [Size]) -> Int {
+  gates.sum(gate => costs.get(gate) else 0)
 }
 
 proof fn cost_of_one_more<Id: Key>(waiters: [Waiter<Id>], ids: [Id], at: Size) {
@@ -127,8 +112,7 @@ pub proof fn costs_add_up<Id: Key>(waiters: [Waiter<Id>], costs: [Cost], victims
     and costs.size == waiters.size
     and every at, waiter in waiters { costs[at] == waiter.cost }
   require every victim in victims { victim < waiters.size and victims.count_of(victim) == 1 }
-  claim victims.sum(victim => costs.get(victim) else 0)
-    == cost_of(waiters, ids_among(waiters, victims))
+  claim cost_of_gates(costs, victims) == cost_of(waiters, ids_among(waiters, victims))
   decreases victims.size
 
   last = victims.last() else return

@@ -1,7 +1,7 @@
 // Explains what each stuck waiter outside the cores is caught behind.
 
 import ../stuck { joined }
-import ./progress { Progress }
+import ./progress { Progress, are_shut_waiters }
 
 // A bystander, with positions in the snapshot in place of ids.
 pub data Trace { waiter: Size, blocked_by: List<Size>, nearest_core: Size }
@@ -89,12 +89,6 @@ pub fn blockers(progress: Progress, waiter: Size) -> List<Size> {
   found.sort()
   found.dedup()
   found
-}
-
-pub spec fn are_shut_waiters(progress: Progress, gates: [Size]) -> Bool {
-  every gate in gates {
-    gate < progress.circuit.waiter_count and not progress.is_open[gate]
-  }
 }
 
 spec fn are_cores(positions: [Size?], core_count: Int) -> Bool {

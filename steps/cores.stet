@@ -17,7 +17,7 @@ import ../proofs/tally { distinct_are_few, joined_counts }
 import ../stuck { joined }
 import ./circuit { Circuit, Gate }
 import ./components { component_labels }
-import ./progress { Progress }
+import ./progress { Progress, are_shut_waiters }
 
 pub data Cores {
   // Each core's waiters, in the snapshot's order. The cores are in order of their first members.
@@ -125,7 +125,7 @@ fn cut_inputs(gate: Gate, keep: fn(Size) -> Bool) -> Gate {
 fn stuck_waiters_by_label(progress: Progress, labels: [Size]) -> List<List<Size>> {
   proved require labels.size == progress.circuit.gates.size
     and every gate in 0..labels.size { progress.is_open[gate] == (labels[gate] == 0) }
-  claim every group in result { are_stuck_waiters(progress, group) }
+  claim every group in result { are_shut_waiters(progress, group) }
   claim every group in result { is_component(labels, progress.circuit.waiter_count, group) }
   claim every waiter in 0..progress.circuit.waiter_count {
     joined(result).count_of(waiter) == Int(not progress.is_open[waiter])
@@ -133,7 +133,7 @@ fn stuck_waiters_by_label(progress: Progress, labels: [Size]) -> List<List<Size>
 
   var groups = Map<Size, List<Size>>()
   for waiter in 0..progress.circuit.waiter_count {
-    invariant every _, group in groups { are_stuck_waiters(progress, group) }
+    invariant every _, group in groups { are_shut_waiters(progress, group) }
     invariant every label, group in groups {
       group.size > 0 and every other in 0..progress.circuit.waiter_count {
         group.has(other) == (other < waiter and labels[other] == label)
@@ -151,12 +151,6 @@ fn stuck_waiters_by_label(progress: Progress, labels: [Size]) -> List<List<Size>
 
   proof joined_counts(groups.values())
   groups.values()
-}
-
-spec fn are_stuck_waiters(progress: Progress, gates: [Size]) -> Bool {
-  every gate in gates {
-    gate < progress.circuit.waiter_count and not progress.order.has(gate)
-  }
 }
 
 spec fn round_of(progress: Progress, labels: List<Size>, isolated: Circuit) -> Round {

@@ -203,3 +203,9 @@ pub spec fn has_counted(missing: [Int], gates: [Gate], counted: [Size]) -> Bool 
   missing.size == gates.size
     and every number, gate in gates { missing[number] == gate.need - supply(gate.inputs, counted) }
 }
+
+pub spec fn are_shut_waiters(progress: Progress, gates: [Size]) -> Bool {
+  every gate in gates {
+    gate < progress.circuit.waiter_count and not progress.is_open[gate]
+  }
+}

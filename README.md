@@ -151,7 +151,7 @@ Most cores take far less than the rule allows. 10,000 stars of 16 took 0.2 s. Th
 The programs in test/ and slow/exact.stet build most of these shapes.
 
 ## What's proved
-These are claims on `analyze`, in stuck.stet, which also defines their terms. A waiter is *stuck* if there's no order of waking the waiters, each only once its condition is met, that reaches it.
+These are claims on `analyze`, in analyze.stet, and claim_terms.stet defines their terms. A waiter is *stuck* if there's no order of waking the waiters, each only once its condition is met, that reaches it.
 
 **Refusals**
 - A snapshot is refused exactly when it repeats an id or names someone who isn't in it. The ids in the refusal show a real fault of that kind.

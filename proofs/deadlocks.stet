@@ -9,9 +9,7 @@ import ./encoding {
   counts, encodes, gate_encodes, ids_among, is_circuit_of, met_by_inputs, met_is_open,
   shut_gate_is_stuck,
 }
-import ./gates {
-  frees_all, gates_where, is_closed, is_knot, is_settled, is_supplied, leaves_knot, reaches,
-}
+import ./gates { frees_all, gates_where, is_closed, is_knot, is_settled, is_supplied, leaves_knot }
 import ./knots { covers_knots }
 import ./sizes { fits_in_memory }
 

@@ -3,7 +3,7 @@
 import ../stuck { Cost, Plan, Waiter, cancelable_ids, cost_of, has_unique_ids, is_plan_for, joined }
 import ./encoding { ids_among }
 import ./protection { lists_groups_of }
-import ./tally { are_apart, cost_of_gates, costs_add_up, joined_counts, joined_once_are_apart }
+import ./tally { cost_of_gates, costs_add_up, joined_counts, joined_once_are_apart }
 
 spec fn share_of(core: [Size], victims: [Size]) -> [Size] {
   core.filter(member => victims.has(member))

@@ -328,6 +328,24 @@ pub proof fn shut_gate_is_stuck<Id: Key>(
   }
 }
 
+pub proof fn shut_gates_are_stuck<Id: Key>(
+  waiters: [Waiter<Id>],
+  gates: [Gate],
+  open: [Size],
+  given: [Id],
+) {
+  require is_circuit_of(waiters, gates) and is_settled(gates, open)
+  require every at in 0..waiters.size {
+    if given.has(waiters[at].id) { open.has(at) }
+  }
+
+  claim every at in 0..waiters.size {
+    if not open.has(at) { is_stuck(waiters, given, waiters[at].id) }
+  } by {
+    shut_gate_is_stuck(waiters, gates, open, given, at)
+  }
+}
+
 // A waiter whose gate stays shut is stuck, even if the others in the group are canceled.
 proof fn staying_shut_is_stuck<Id: Key>(
   waiters: [Waiter<Id>],

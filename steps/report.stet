@@ -1,14 +1,15 @@
 // Turns what's been found about gates into the report's lists of ids.
 
 import ../cancel/victims { total_cost }
-import ../proofs/encoding { earned_gates_release, ids_among, is_circuit_of, shut_gate_is_stuck }
-import ../proofs/gates {
-  earned_are_freed, frees, frees_all, gates_where, gates_where_has_each_once, is_earned, is_settled,
+import ../proofs/canceling {
+  canceling_gives_the_victims, canceling_leaves_the_stuck, canceling_lists_everyone, shut_waiters,
 }
+import ../proofs/encoding { earned_gates_release, ids_among, is_circuit_of, shut_gate_is_stuck }
+import ../proofs/gates { frees_all, is_earned, is_settled }
 import ../proofs/protection { lists_groups_of }
 import ../proofs/reordering { ids_are_reordered, same_given, urgent_gates_go_first }
 import ../proofs/shares { has_share_of }
-import ../proofs/tally { are_apart, ids_of_both, three_lists_have_everyone }
+import ../proofs/tally { are_apart }
 import ../stuck {
   Cost, Plan, StillStuck, Waiter, is_everyone_once, is_release_order, is_stuck, is_urgent_order,
 }
@@ -94,39 +95,12 @@ pub fn cancel_all<Id: Key + Copy + Owned>(
   }
 
   spec before = progress.order
-  proof earned_are_freed(progress.circuit.gates, before, 0)
   first_freed = progress.force(victims)
-  proof earned_are_freed(progress.circuit.gates, progress.order, first_freed)
-  prove is_settled(progress.circuit.gates, progress.order)
-  spec forced = progress.order[before.size..first_freed]
-  spec freed = progress.order[first_freed..]
-  prove progress.order == before + forced + freed
-  proof progress.lists_open_gates_once()
 
-  // Every waiter's gate is in just one of those three parts of the order, or else it's shut.
-  spec shut = shut_waiters(progress)
-  proof gates_where_has_each_once(waiters.size, gate => not progress.order.has(gate))
-  prove every at in 0..waiters.size {
-    before.count_of(at) + forced.count_of(at) + freed.count_of(at) + shut.count_of(at) == 1
-  }
-
-  prove every at in 0..waiters.size { forced.has(at) == victims.has(at) }
-  proof ids_of_both(waiters, before, victims)
-  proof three_lists_have_everyone(waiters, before + victims, freed, shut)
-
-  prove progress.order[..first_freed] == before + forced
-  prove every id: Id {
-    given.has(id) == ids_among(waiters, progress.order[..first_freed]).has(id)
-  }
-
+  proof canceling_lists_everyone(waiters, before, victims, first_freed, progress)
+  proof canceling_gives_the_victims(waiters, before, victims, first_freed, progress)
   proof same_given(waiters, given, ids_among(waiters, progress.order[..first_freed]))
-  prove frees(progress.circuit.gates, victims, progress.order)
-  prove every at in 0..waiters.size {
-    if not progress.order.has(at) { is_stuck(waiters, given, waiters[at].id) }
-  } by {
-    shut_gate_is_stuck(waiters, progress.circuit.gates, progress.order, given, at)
-  }
-
+  proof canceling_leaves_the_stuck(waiters, before, victims, first_freed, progress)
   (most_urgent_first(waiters, progress, first_freed), list_still_stuck(waiters, progress))
 }
 
@@ -162,10 +136,6 @@ spec fn names_only_shut<Id: Key>(
 
 spec fn is_shut<Id: Key>(waiters: [Waiter<Id>], progress: Progress, id: Id) -> Bool {
   any at in 0..waiters.size { waiters[at].id == id and not progress.order.has(at) }
-}
-
-spec fn shut_waiters(progress: Progress) -> [Size] {
-  gates_where(progress.circuit.waiter_count, gate => not progress.order.has(gate))
 }
 
 pub fn make_plans<Id: Key + Copy + Owned>(

@@ -3,25 +3,18 @@
 part of stuck
 
 import ./cancel/victims { choose_victims, total_cost }
-import ./proofs/deadlocks { cores_cover_deadlocks, freed_are_not_stuck, knot_is_deadlock }
-import ./proofs/encoding { core_is_stuck, ids_among, none_can_be_spared }
-import ./proofs/gates { frees_all }
-import ./proofs/protection {
-  every_group_has_a_plan, groups_are_protected_deadlocks, groups_cover_protected_deadlocks,
-  groups_do_not_overlap, listed_members, person_is_needed,
-}
+import ./proofs/canceling { victims_are_in_cores, victims_are_just_enough }
+import ./proofs/deadlocks { cores_are_the_deadlocks }
+import ./proofs/encoding { ids_among, shut_gates_are_stuck }
+import ./proofs/protection { person_is_needed, plans_list_the_groups }
 import ./proofs/reordering { same_given }
 import ./proofs/shares { plan_costs_add_up, plans_fit_cores }
-import ./proofs/tally {
-  costs_add_up, distinct_are_few, flattened_is_joined, ids_of_waiters, joined_ids,
-  joined_once_are_apart, three_lists_have_everyone,
-}
-import ./steps/bystanders { trace_bystanders }
+import ./proofs/tally { costs_add_up }
 import ./steps/circuit { compile }
 import ./steps/cores { find_cores }
 import ./steps/progress { Progress }
-import ./steps/report { cancel_all, free_ids, ids_of, make_plans }
-import ./steps/unbreakable { are_largest_protected, find_unbreakable }
+import ./steps/report { cancel_all, ids_of, list_bystanders, make_plans, most_urgent_first }
+import ./steps/unbreakable { find_unbreakable, members_of }
 
 // Works out who is really stuck. Everyone who is waited on has to be in the snapshot, once.
 //
@@ -188,81 +181,37 @@ pub fn analyze<Id: Key + Copy + Owned>(waiters: [Waiter<Id>], exact_up_to: Size 
 
   claim if succeeds { result.plans.sum(plan => plan.cost) == result.cancel_cost }
 
+  // Who is stuck, and why. Until they're listed by id, waiters go by the numbers of their gates.
   circuit = compile(waiters)
   var progress = Progress(circuit)
-  free = free_ids(waiters, progress)
+  free = most_urgent_first(waiters, progress, 0)
   cores = find_cores(progress)
-  traces = trace_bystanders(progress, cores.members)
-  bystanders = traces.map(trace => Bystander {
-    id: waiters[trace.waiter].id,
-    blocked_by: ids_of(waiters, trace.blocked_by),
-    nearest_core: trace.nearest_core,
-  })
-
+  bystanders = list_bystanders(waiters, progress, cores.members)
   core_ids = cores.members.map(core => ids_of(waiters, core))
+
+  // Whom to cancel.
   costs = waiters.map(waiter => waiter.cost)
   is_cancelable = waiters.map(waiter => waiter.cancelable)
   unbreakable = find_unbreakable(cores, is_cancelable)
-  proof flattened_is_joined(unbreakable)
-  victims =
-    choose_victims(cores, unbreakable.flat_map(group => group), is_cancelable, costs, exact_up_to)
+  victims = choose_victims(cores, members_of(unbreakable), is_cancelable, costs, exact_up_to)
   cancel = ids_of(waiters, victims)
-  proof joined_once_are_apart(unbreakable)
   plans = make_plans(waiters, cores.members, unbreakable, victims, costs, exact_up_to)
 
-  // These steps carry what's known about gates over to ids. First, each waiter is reported once.
-  spec behind = traces.map(trace => trace.waiter)
-  proof joined_ids(waiters, cores.members, core_ids)
-  proof ids_of_waiters(waiters, behind, bystanders.map(bystander => bystander.id))
-  proof progress.lists_open_gates_once()
-  proof three_lists_have_everyone(waiters, progress.order, joined(cores.members), behind)
-
-  // The cores are the largest deadlocks, and the bystanders are behind them.
-  prove every at, core in core_ids {
-    is_deadlock(waiters, core) and every id in core {
-      is_stuck(waiters, [], id) and is_stuck(waiters, everyone_but(waiters, core), id)
-    }
-  } by {
-    core_is_stuck(waiters, circuit.gates, cores.isolated.gates, cores.members[at])
-    knot_is_deadlock(waiters, circuit.gates, cores.members[at])
-  }
-
-  proof cores_cover_deadlocks(waiters, circuit.gates, cores.members, core_ids)
-  proof freed_are_not_stuck(waiters, circuit.gates, joined(cores.members), joined(core_ids))
-  prove every trace in traces { not joined(core_ids).has(waiters[trace.waiter].id) }
-
-  // The plans list the unbreakable groups.
-  proof every_group_has_a_plan(waiters, cores.members, unbreakable, plans)
-  proof listed_members(waiters, unbreakable, plans)
-  prove are_largest_protected(circuit.gates, is_cancelable, unbreakable)
-  proof groups_are_protected_deadlocks(waiters, circuit.gates, is_cancelable, unbreakable, plans)
-  proof groups_cover_protected_deadlocks(waiters, circuit.gates, is_cancelable, unbreakable, plans)
-  proof groups_do_not_overlap(waiters, unbreakable, plans)
-
-  // The victims are in the cores, and each is needed.
-  prove every victim in victims { joined(cores.members).has(victim) }
-  prove every victim in victims { not progress.order.has(victim) }
+  // These lemmas carry what's known about gates over to ids. They don't run.
+  spec gates = circuit.gates
+  spec isolated = cores.isolated.gates
+  proof shut_gates_are_stuck(waiters, gates, progress.order, [])
+  proof cores_are_the_deadlocks(waiters, gates, isolated, cores.members, core_ids)
+  proof plans_list_the_groups(waiters, gates, is_cancelable, cores.members, unbreakable, plans)
+  proof victims_are_in_cores(progress, isolated, cores.members, joined(unbreakable), victims)
+  proof victims_are_just_enough(waiters, gates, isolated, unbreakable, victims, plans)
+  proof person_is_needed(waiters, gates, is_cancelable, unbreakable, victims)
   proof costs_add_up(waiters, costs, victims)
   proof plans_fit_cores(waiters, costs, cores.members, unbreakable, victims, exact_up_to, plans)
   proof plan_costs_add_up(waiters, costs, cores.members, victims, exact_up_to, plans)
-  proof none_can_be_spared(
-    waiters,
-    circuit.gates,
-    cores.isolated.gates,
-    joined(unbreakable),
-    unbreakable_ids(plans),
-    victims,
-  )
-
-  // They're enough, once the groups are released.
-  spec forced = joined(unbreakable) + victims
-  prove every victim in victims { not joined(unbreakable).has(victim) }
-  prove forced.size <= waiters.size by { distinct_are_few(forced, waiters.size) }
-  prove frees_all(circuit.gates, waiters.size, forced)
-  proof freed_are_not_stuck(waiters, circuit.gates, forced, unbreakable_ids(plans) + cancel)
-  proof person_is_needed(waiters, circuit.gates, is_cancelable, unbreakable, victims)
-
   proof same_given(waiters, free + cancel, ids_among(waiters, progress.order) + cancel)
+
+  // What happens then.
   (after_cancel, still_stuck) = cancel_all(waiters, edit progress, victims)
   Report {
     free,

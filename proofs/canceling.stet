@@ -1,12 +1,18 @@
 // What canceling the victims does, in terms of waiters. Nothing here is compiled.
 
+import ../steps/circuit { Gate }
 import ../steps/progress { Progress }
-import ../stuck { Waiter, is_everyone_once, is_stuck }
-import ./encoding { ids_among, is_circuit_of, shut_gates_are_stuck }
+import ../stuck { Plan, Waiter, is_everyone_once, is_stuck, joined, unbreakable_ids }
+import ./deadlocks { freed_are_not_stuck }
+import ./encoding { ids_among, is_circuit_of, none_can_be_spared, shut_gates_are_stuck }
 import ./gates {
   earned_are_freed, frees, frees_all, gates_where, gates_where_has_each_once, is_earned, is_settled,
+  stays_shut,
 }
-import ./tally { ids_of_both, three_lists_have_everyone }
+import ./knots { stands_in_for }
+import ./protection { listed_members, lists_groups }
+import ./sizes { fits_in_memory }
+import ./tally { distinct_are_few, ids_of_both, three_lists_have_everyone }
 
 pub spec fn shut_waiters(progress: Progress) -> [Size] {
   gates_where(progress.circuit.waiter_count, gate => not progress.order.has(gate))
@@ -111,4 +117,62 @@ pub proof fn canceling_leaves_the_stuck<Id: Key>(
   earned_are_freed(gates, progress.order, first_freed)
   prove progress.order[..first_freed] == before + progress.order[before.size..first_freed]
   prove frees(gates, victims, progress.order)
+}
+
+// Anyone outside the cores opens by itself in the isolated circuit, and so isn't needed.
+pub proof fn victims_are_in_cores(
+  start: Progress,
+  isolated: [Gate],
+  cores: [List<Size>],
+  released: [Size],
+  victims: [Size],
+) {
+  require fits_in_memory(isolated)
+  require every waiter in 0..start.circuit.waiter_count {
+    joined(cores).count_of(waiter) <= Int(not start.is_open[waiter])
+      and (joined(cores).has(waiter) or frees(isolated, [], [waiter]))
+  }
+
+  require every victim in victims {
+    victim < start.circuit.waiter_count and stays_shut(isolated, released, victims, victim)
+  }
+
+  claim every victim in victims { joined(cores).has(victim) and not start.order.has(victim) }
+}
+
+// The victims are enough, once the unbreakable groups are released too, and none can be spared.
+pub proof fn victims_are_just_enough<Id: Key>(
+  waiters: [Waiter<Id>],
+  gates: [Gate],
+  isolated: [Gate],
+  groups: [List<Size>],
+  victims: [Size],
+  plans: [Plan<Id>],
+) {
+  spec forced = joined(groups) + victims
+
+  require is_circuit_of(waiters, gates) and stands_in_for(isolated, gates, waiters.size)
+  require lists_groups(waiters, groups, plans) and frees_all(isolated, waiters.size, forced)
+  require every gate in joined(groups) { joined(groups).count_of(gate) <= 1 }
+  require every victim in victims {
+    victims.count_of(victim) == 1 and stays_shut(isolated, joined(groups), victims, victim)
+  }
+
+  spec released = unbreakable_ids(plans)
+  spec cancel = ids_among(waiters, victims)
+  claim frees_all(gates, waiters.size, forced)
+  claim every waiter in waiters {
+    (released + cancel).has(waiter.id) or not is_stuck(waiters, released + cancel, waiter.id)
+  }
+
+  claim every spared in cancel {
+    is_stuck(waiters, released + cancel.filter(id => id != spared), spared)
+  }
+
+  listed_members(waiters, groups, plans)
+  none_can_be_spared(waiters, gates, isolated, joined(groups), released, victims)
+  prove every victim in victims { not joined(groups).has(victim) }
+  prove forced.size <= waiters.size by { distinct_are_few(forced, waiters.size) }
+  prove frees_all(gates, waiters.size, forced)
+  freed_are_not_stuck(waiters, gates, forced, released + cancel)
 }

@@ -3,15 +3,19 @@
 import ../steps/circuit { Gate }
 import ../stuck {
   Condition, Waiter, blocks_itself, everyone_but, has_unique_ids, is_deadlock, is_met,
-  is_only_blocked_by, is_release_order, is_stuck,
+  is_only_blocked_by, is_release_order, is_stuck, joined,
 }
 import ./encoding {
-  counts, encodes, gate_encodes, ids_among, is_circuit_of, met_by_inputs, met_is_open,
-  shut_gate_is_stuck,
+  core_is_stuck, counts, encodes, gate_encodes, ids_among, is_circuit_of, met_by_inputs,
+  met_is_open, shut_gate_is_stuck,
 }
-import ./gates { frees_all, gates_where, is_closed, is_knot, is_settled, is_supplied, leaves_knot }
+import ./gates {
+  frees_all, gates_where, is_closed, is_knot, is_looser, is_settled, is_supplied, leaves_knot,
+  stays_shut,
+}
 import ./knots { covers_knots }
 import ./sizes { fits_in_memory }
+import ./tally { joined_ids }
 
 // The gates of these waiters, and the inner gates whose conditions they meet.
 spec fn opened_by<Id: Key>(
@@ -299,7 +303,7 @@ pub proof fn deadlock_is_knot<Id: Key>(
   prove leaves_knot(gates, waiters.size, open, members)
 }
 
-pub proof fn cores_cover_deadlocks<Id: Key>(
+proof fn cores_cover_deadlocks<Id: Key>(
   waiters: [Waiter<Id>],
   gates: [Gate],
   cores: [List<Size>],
@@ -328,4 +332,48 @@ pub proof fn cores_cover_deadlocks<Id: Key>(
       }
     }
   }
+}
+
+// The cores are the largest deadlocks, and everyone else who is stuck is behind them.
+pub proof fn cores_are_the_deadlocks<Id: Key>(
+  waiters: [Waiter<Id>],
+  gates: [Gate],
+  isolated: [Gate],
+  cores: [List<Size>],
+  core_ids: [List<Id>],
+) {
+  require is_circuit_of(waiters, gates) and is_looser(isolated, gates)
+  require covers_knots(gates, waiters.size, cores) and frees_all(gates, waiters.size, joined(cores))
+  require every core in cores {
+    is_knot(gates, waiters.size, core)
+      and every member in core { stays_shut(isolated, [], [], member) }
+  }
+
+  require core_ids.size == cores.size
+    and every at, core in cores { core_ids[at] == ids_among(waiters, core) }
+  claim joined(core_ids) == ids_among(waiters, joined(cores))
+  claim every at, core in core_ids {
+    is_deadlock(waiters, core) and every id in core {
+      is_stuck(waiters, [], id) and is_stuck(waiters, everyone_but(waiters, core), id)
+    }
+  } by {
+    core_is_stuck(waiters, gates, isolated, cores[at])
+    knot_is_deadlock(waiters, gates, cores[at])
+  }
+
+  claim every group: List<Id> {
+    if is_deadlock(waiters, group) {
+      any core in core_ids {
+        every id in group { core.has(id) }
+      }
+    }
+  }
+
+  claim every waiter in waiters {
+    joined(core_ids).has(waiter.id) or not is_stuck(waiters, joined(core_ids), waiter.id)
+  }
+
+  joined_ids(waiters, cores, core_ids)
+  cores_cover_deadlocks(waiters, gates, cores, core_ids)
+  freed_are_not_stuck(waiters, gates, joined(cores), joined(core_ids))
 }

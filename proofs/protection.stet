@@ -10,8 +10,9 @@ import ../stuck {
 import ./deadlocks { deadlock_is_knot, freed_are_not_stuck, gates_of, knot_is_deadlock }
 import ./encoding { encodes, ids_among, is_circuit_of, shut_gate_is_stuck }
 import ./gates { frees_all, is_knot, leaves_knot }
+import ./knots { covers_knots }
 import ./sizes { fits_in_memory }
-import ./tally { are_apart }
+import ./tally { are_apart, joined_once_are_apart }
 
 // The list has the ids of just those groups that start in this core.
 pub spec fn lists_groups_of<Id: Key>(
@@ -50,7 +51,7 @@ pub spec fn lists_groups<Id: Key>(
     }
 }
 
-pub proof fn every_group_has_a_plan<Id: Key>(
+proof fn every_group_has_a_plan<Id: Key>(
   waiters: [Waiter<Id>],
   cores: [List<Size>],
   groups: [List<Size>],
@@ -98,7 +99,7 @@ spec fn are_groups_of<Id: Key>(
     and are_largest_protected(gates, is_cancelable, groups)
 }
 
-pub proof fn groups_are_protected_deadlocks<Id: Key>(
+proof fn groups_are_protected_deadlocks<Id: Key>(
   waiters: [Waiter<Id>],
   gates: [Gate],
   is_cancelable: [Bool],
@@ -116,7 +117,7 @@ pub proof fn groups_are_protected_deadlocks<Id: Key>(
   }
 }
 
-pub proof fn groups_cover_protected_deadlocks<Id: Key>(
+proof fn groups_cover_protected_deadlocks<Id: Key>(
   waiters: [Waiter<Id>],
   gates: [Gate],
   is_cancelable: [Bool],
@@ -143,13 +144,47 @@ pub proof fn groups_cover_protected_deadlocks<Id: Key>(
   }
 }
 
-pub proof fn groups_do_not_overlap<Id: Key>(
+proof fn groups_do_not_overlap<Id: Key>(
   waiters: [Waiter<Id>],
   groups: [List<Size>],
   plans: [Plan<Id>],
 ) {
   require has_unique_ids(waiters) and are_apart(groups) and lists_groups(waiters, groups, plans)
   claim has_no_overlap(plans)
+}
+
+// The plans list the largest deadlocks of protected waiters.
+pub proof fn plans_list_the_groups<Id: Key>(
+  waiters: [Waiter<Id>],
+  gates: [Gate],
+  is_cancelable: [Bool],
+  cores: [List<Size>],
+  groups: [List<Size>],
+  plans: [Plan<Id>],
+) {
+  require are_groups_of(waiters, gates, is_cancelable, groups)
+    and covers_knots(gates, waiters.size, cores)
+  require every gate in joined(groups) { joined(groups).count_of(gate) <= 1 }
+  require plans.size == cores.size and every at, core in cores {
+    lists_groups_of(waiters, core, groups, plans[at].unbreakable)
+  }
+
+  claim lists_groups(waiters, groups, plans) and has_no_overlap(plans)
+  claim groups.is_empty() == every plan in plans { plan.unbreakable.is_empty() }
+  claim every plan in plans {
+    every ids in plan.unbreakable { is_protected_deadlock(waiters, ids) }
+  }
+
+  claim every deadlock: List<Id> {
+    if is_protected_deadlock(waiters, deadlock) { is_in_a_group(plans, deadlock) }
+  }
+
+  every_group_has_a_plan(waiters, cores, groups, plans)
+  listed_members(waiters, groups, plans)
+  groups_are_protected_deadlocks(waiters, gates, is_cancelable, groups, plans)
+  groups_cover_protected_deadlocks(waiters, gates, is_cancelable, groups, plans)
+  joined_once_are_apart(groups)
+  groups_do_not_overlap(waiters, groups, plans)
 }
 
 // A group's members stay stuck whoever is canceled, and with no group the victims free everyone.

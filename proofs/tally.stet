@@ -10,10 +10,6 @@ pub proof fn joined_counts(groups: [List<Size>]) {
   }
 }
 
-pub proof fn flattened_is_joined(groups: [List<Size>]) {
-  claim groups.flat_map(group => group) == joined(groups)
-}
-
 // No two of the groups share a member.
 pub spec fn are_apart(groups: [List<Size>]) -> Bool {
   every first in groups {

@@ -4,39 +4,22 @@ import ../cancel/victims { total_cost }
 import ../proofs/canceling {
   canceling_gives_the_victims, canceling_leaves_the_stuck, canceling_lists_everyone, shut_waiters,
 }
-import ../proofs/encoding { earned_gates_release, ids_among, is_circuit_of, shut_gate_is_stuck }
+import ../proofs/encoding { earned_gates_release, ids_among, is_circuit_of }
 import ../proofs/gates { frees_all, is_earned, is_settled }
 import ../proofs/protection { lists_groups_of }
 import ../proofs/reordering { ids_are_reordered, same_given, urgent_gates_go_first }
 import ../proofs/shares { has_share_of }
-import ../proofs/tally { are_apart }
+import ../proofs/tally { ids_of_waiters, joined_once_are_apart, three_lists_have_everyone }
 import ../stuck {
-  Cost, Plan, StillStuck, Waiter, is_everyone_once, is_release_order, is_stuck, is_urgent_order,
+  Bystander, Cost, Plan, StillStuck, Waiter, is_everyone_once, is_release_order, is_stuck,
+  is_urgent_order, joined,
 }
-import ./bystanders { blockers }
+import ./bystanders { blockers, trace_bystanders }
 import ./progress { Progress }
 import ./urgency { by_urgency }
 
-pub fn free_ids<Id: Key + Copy + Owned>(waiters: [Waiter<Id>], progress: Progress) -> List<Id> {
-  proved require is_circuit_of(waiters, progress.circuit.gates)
-    and is_settled(progress.circuit.gates, progress.order)
-  proved require every at in 0..progress.order.size {
-    is_earned(progress.circuit.gates, progress.order, at)
-  }
-
-  claim is_permutation(result, ids_among(waiters, progress.order))
-  claim is_release_order(waiters, [], result) and is_urgent_order(waiters, [], result)
-  claim every at in 0..waiters.size {
-    if not progress.is_open[at] { is_stuck(waiters, [], waiters[at].id) }
-  } by {
-    shut_gate_is_stuck(waiters, progress.circuit.gates, progress.order, [], at)
-  }
-
-  most_urgent_first(waiters, progress, 0)
-}
-
 // The waiters from this place in the progress's order. None is moved ahead of what it needs.
-fn most_urgent_first<Id: Key + Copy + Owned>(
+pub fn most_urgent_first<Id: Key + Copy + Owned>(
   waiters: [Waiter<Id>],
   progress: Progress,
   start: Size,
@@ -65,6 +48,49 @@ fn most_urgent_first<Id: Key + Copy + Owned>(
   proof urgent_gates_go_first(waiters, gates, priorities, order, start, given)
   proof ids_are_reordered(waiters, order[start..], progress.order[start..])
   ids_of(waiters, order[start..])
+}
+
+// Everyone who is stuck outside the cores.
+pub fn list_bystanders<Id: Key + Copy + Owned>(
+  waiters: [Waiter<Id>],
+  progress: Progress,
+  cores: [List<Size>],
+) -> List<Bystander<Id>> {
+  proved require progress.circuit.waiter_count == waiters.size
+    and is_circuit_of(waiters, progress.circuit.gates)
+  proved require every at in 0..waiters.size {
+    joined(cores).count_of(at) <= Int(not progress.is_open[at])
+  }
+
+  spec in_cores = ids_among(waiters, joined(cores))
+  claim is_everyone_once(
+    waiters,
+    ids_among(waiters, progress.order) + in_cores + result.map(bystander => bystander.id),
+  )
+
+  claim every bystander in result {
+    is_shut(waiters, progress, bystander.id) and not in_cores.has(bystander.id)
+  }
+
+  claim every bystander in result {
+    bystander.nearest_core < cores.size
+      and every id in bystander.blocked_by { is_shut(waiters, progress, id) }
+  }
+
+  traces = trace_bystanders(progress, cores)
+  bystanders = traces.map(trace => Bystander {
+    id: waiters[trace.waiter].id,
+    blocked_by: ids_of(waiters, trace.blocked_by),
+    nearest_core: trace.nearest_core,
+  })
+
+  spec behind = traces.map(trace => trace.waiter)
+  proof ids_of_waiters(waiters, behind, bystanders.map(bystander => bystander.id))
+  proof progress.lists_open_gates_once()
+  proof three_lists_have_everyone(waiters, progress.order, joined(cores), behind)
+  prove every trace in traces { not joined(cores).has(trace.waiter) }
+  prove every trace in traces { not in_cores.has(waiters[trace.waiter].id) }
+  bystanders
 }
 
 // Cancels the victims, and returns everyone who can then proceed, in order, and everyone who can't.
@@ -146,7 +172,7 @@ pub fn make_plans<Id: Key + Copy + Owned>(
   costs: [Cost],
   exact_up_to: Size,
 ) -> List<Plan<Id>> {
-  proved require are_apart(unbreakable)
+  proved require every gate in joined(unbreakable) { joined(unbreakable).count_of(gate) <= 1 }
   claim result.size == cores.size and every at, core in cores {
     has_share_of(waiters, costs, core, victims, exact_up_to, result[at])
   }
@@ -163,6 +189,7 @@ pub fn make_plans<Id: Key + Copy + Owned>(
     is_victim[victim] = true
   }
 
+  proof joined_once_are_apart(unbreakable)
   var groups_starting_at = Map<Size, List<Id>>()
   for at, group in unbreakable {
     invariant every first, ids in groups_starting_at {

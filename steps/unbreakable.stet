@@ -36,6 +36,12 @@ pub fn find_unbreakable(cores: Cores, is_cancelable: [Bool]) -> List<List<Size>>
   groups
 }
 
+pub fn members_of(groups: [List<Size>]) -> List<Size> {
+  claim result == joined(groups)
+
+  groups.flat_map(group => group)
+}
+
 fn release_cancelable(circuit: Circuit, is_cancelable: [Bool]) -> Circuit {
   proved require is_cancelable.size == circuit.waiter_count
   claim result.waiter_count == circuit.waiter_count

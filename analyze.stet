@@ -2,7 +2,8 @@
 
 part of stuck
 
-import ./cancel/victims { choose_victims, total_cost }
+import ./cancel/costs { total_cost }
+import ./cancel/victims { choose_victims }
 import ./proofs/canceling { victims_are_in_cores, victims_are_just_enough }
 import ./proofs/deadlocks { cores_are_the_deadlocks }
 import ./proofs/encoding { ids_among, shut_gates_are_stuck }

@@ -6,6 +6,7 @@
 import random
 import ../steps/progress { Progress }
 import ../stuck { Cost }
+import ./waits { shut_inputs }
 
 // These trade time, which test/scale.stet measures, against cost, which tests/culprits.tests does.
 const most_walks = 256
@@ -59,10 +60,8 @@ type Stop { gate: Size, unmet_inputs: List<Size>, visits: Int = 0 }
 fn walk(progress: Progress, stuck: [Size], edit rng: random.Rng) -> List<Stop> {
   var stops = Map<Size, Stop>(), at = stuck[0]
   for _ in 0..(stuck.size * steps_per_waiter).clamp(fewest_steps, most_steps) {
-    edit stop = stops.get_or_insert_by(at, () => Stop {
-      gate: at,
-      unmet_inputs: progress.circuit.gates[at].inputs.filter(input => not progress.is_open[input]),
-    })
+    edit stop =
+      stops.get_or_insert_by(at, () => Stop { gate: at, unmet_inputs: shut_inputs(progress, at) })
 
     stop.visits += 1
     if stop.visits == enough_visits { break }

@@ -6,6 +6,7 @@
 
 import ../steps/circuit { Circuit, Gate }
 import ../steps/progress { Progress }
+import ./waits { inputs_first, shut_inputs }
 
 // Copying longer lists of inputs from gate to gate could take quadratic time.
 const most_copied_inputs = 32
@@ -75,34 +76,4 @@ fn deciding_input(gate: Gate) -> Size? {
   middle = try gate.inputs.get(gate.inputs.size / 2)
   weight = gate.inputs.count(input => input == middle)
   if gate.inputs.size - weight < gate.need <= weight { middle } else { none }
-}
-
-type Step = enter(Size) | leave(Size)
-
-// The candidates, and the shut gates that they wait on. Each comes after its inputs, apart from
-// those that are candidates or that close a circle.
-pub fn inputs_first(progress: Progress, candidates: [Size]) -> List<Size> {
-  var order = List<Size>(), seen = Set.of(candidates)
-  var steps = candidates.map(candidate => Step.leave(candidate))
-  for candidate in candidates {
-    for input in shut_inputs(progress, candidate) { steps.push(:enter(input)) }
-  }
-
-  while steps.pop() is some(step) {
-    match step {
-      :leave(gate) => order.push(gate)
-      :enter(gate) if seen.has(gate) => {}
-      :enter(gate) => {
-        seen.add(gate)
-        steps.push(:leave(gate))
-        for input in shut_inputs(progress, gate) { steps.push(:enter(input)) }
-      }
-    }
-  }
-
-  order
-}
-
-fn shut_inputs(progress: Progress, gate: Size) -> List<Size> {
-  progress.circuit.gates[gate].inputs.filter(input => not progress.is_open[input])
 }

@@ -3,9 +3,9 @@
 
 import ../steps/progress { Progress }
 import ../stuck { Cost }
-import ./condense { inputs_first }
+import ./costs { total_cost }
 import ./prune { prune }
-import ./victims { total_cost }
+import ./waits { inputs_first }
 
 // For a core up to this size, even quadratic time is only a millisecond or two.
 pub const most_pruned_in_full = 2000

@@ -2,7 +2,6 @@
 // members are canceled, whatever happens outside it.
 
 import ../proofs/gates { earned_are_freed, frees, frees_all, is_settled, stays_shut }
-import ../proofs/tally { cost_of_gates }
 import ../steps/cores { Cores }
 import ../steps/progress { Progress }
 import ../steps/unbreakable { cancelable_gates }
@@ -10,6 +9,7 @@ import ../stuck { Cost }
 import ./bottlenecks { find_bottlenecks }
 import ./cheapest { find_cheaper }
 import ./condense { condense }
+import ./costs { cheaper_of, total_cost }
 import ./hubs { Demand }
 import ./leaders { find_leaders }
 import ./prune { prune }
@@ -193,14 +193,4 @@ fn estimate(
   hubs = demand.rank_hubs(edit progress, members, costs)
   by_hubs = prune_ranking(edit progress, hubs)
   cheaper_of(by_cost, by_hubs, costs)
-}
-
-fn cheaper_of(take first: List<Size>, take second: List<Size>, costs: [Cost]) -> List<Size> {
-  if total_cost(second, costs) < total_cost(first, costs) { second } else { first }
-}
-
-pub fn total_cost(victims: [Size], costs: [Cost]) -> i128 {
-  claim result == cost_of_gates(costs, victims)
-
-  victims.sum(victim => i128(costs[victim]))
 }

@@ -1,6 +1,6 @@
 // Turns what's been found about gates into the report's lists of ids.
 
-import ../cancel/victims { total_cost }
+import ../cancel/costs { total_cost }
 import ../proofs/canceling {
   canceling_gives_the_victims, canceling_leaves_the_stuck, canceling_lists_everyone, shut_waiters,
 }

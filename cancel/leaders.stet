@@ -7,7 +7,7 @@ import ../stuck { Cost }
 
 // If every wait has to be met, the search opens each gate about ln(n) times at worst. But a gate
 // that has many ways to open, and all that's behind it, could be opened for each of them.
-const most_passes = 32
+const budget_in_passes = 32
 
 // Returns just the cheapest member that frees the core alone, unless finding it would take too
 // long. Otherwise it returns those whom no other frees alone, which together free the core, with
@@ -21,7 +21,7 @@ pub fn find_leaders(edit progress: Progress, members: [Size], costs: [Cost]) -> 
   rng.shuffle(edit shuffled)
 
   mark = progress.order.size
-  var budget = most_passes * progress.work_to_force(members)
+  var budget = budget_in_passes * progress.work_to_force(members)
   var single: Size? = none, followers = Set<Size>(), freed_counts = Map<Size, Size>()
   for member in shuffled {
     if followers.has(member) or (single is some(best) and costs[best] <= costs[member]) { continue }

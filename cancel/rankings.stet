@@ -7,11 +7,16 @@ import ./costs { total_cost }
 import ./prune { prune }
 import ./waits { inputs_first }
 
-// For a core up to this size, even quadratic time is only a millisecond or two.
-pub const most_pruned_in_full = 2000
+// For a ranking up to this length, even quadratic time is only a millisecond or two.
+const longest_pruned_plainly = 2000
 
-const most_passes = 8
-const samples = 4
+// Each round of a challenge takes about a pass over the core, and settles one member that has to be
+// kept. So this bounds what a loser wastes, and a winner that keeps fewer is never missed.
+const most_challenge_rounds = 8
+
+// How many of a long ranking are tried, at a pass each, before guessing that all are needed. A few
+// will do, since a wrong guess only costs time.
+const spot_checks = 4
 
 // Returns what `prune` would keep of a ranking that frees the core, or none if that doesn't soon
 // prove to cost less than `cost_to_beat`. It leaves `progress` as it found it.
@@ -23,7 +28,7 @@ pub fn challenge(
 ) -> List<Size>? {
   mark = progress.order.size
   var untried = copy ranking, kept = List<Size>()
-  for _ in 0..most_passes {
+  for _ in 0..most_challenge_rounds {
     untried = not_freed_by_earlier(edit progress, untried)
     if total_cost(untried, costs) + total_cost(kept, costs) < cost_to_beat { break }
 
@@ -57,11 +62,11 @@ fn not_freed_by_earlier(edit progress: Progress, candidates: [Size]) -> List<Siz
 // Often all of a long list are needed, as a pipeline's workers are. That's far quicker to show,
 // both here and when they're pruned again at the end, if they're in order along the waits.
 pub fn prune_ranking(edit progress: Progress, ranking: [Size]) -> List<Size> {
-  if ranking.size <= most_pruned_in_full { return prune(edit progress, ranking) }
+  if ranking.size <= longest_pruned_plainly { return prune(edit progress, ranking) }
 
   candidates = not_freed_by_earlier(edit progress, ranking)
-  for sample in 0..samples {
-    at = candidates.size * sample / samples
+  for spot in 0..spot_checks {
+    at = candidates.size * spot / spot_checks
     if progress.would_open(candidates[..at] + candidates[at + 1..], [candidates[at]]) {
       return prune(edit progress, candidates)
     }

@@ -20,7 +20,7 @@ test "a ranking that wins keeps what pruning would, and one that keeps few is ne
     if challenge(edit progress, ranking, costs, cost_to_beat) is some(winner) {
       expect is_cheaper and winner.sorted() == needed.sorted()
     } else {
-      expect not is_cheaper or needed.size >= most_passes
+      expect not is_cheaper or needed.size >= most_challenge_rounds
     }
 
     expect progress.order.is_empty()
@@ -28,7 +28,7 @@ test "a ranking that wins keeps what pruning would, and one that keeps few is ne
 }
 
 test "a long ranking keeps what pruning would, whether or not most are needed" {
-  (size, self_waits) = (most_pruned_in_full + 1, each(0.0, 0.99, 1.0))
+  (size, self_waits) = (longest_pruned_plainly + 1, each(0.0, 0.99, 1.0))
   var rng = random.new(1)
   circuit = Circuit(size, List.filled_by(size, number => Gate {
     need: 2,

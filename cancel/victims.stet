@@ -13,7 +13,10 @@ import ./costs { cheaper_of, total_cost }
 import ./hubs { Demand }
 import ./leaders { find_leaders }
 import ./prune { prune }
-import ./rankings { challenge, most_pruned_in_full, prune_ranking }
+import ./rankings { challenge, prune_ranking }
+
+// A core up to this size is never given a short answer, as pruning its rankings in full is quick.
+const largest_small_core = 2000
 
 // A short answer is quick to prune, and is far shorter than a tangle's, whose rankings are too
 // close to be told apart until they're pruned in full.
@@ -174,7 +177,7 @@ fn take_short_answer(
   edit rankings: List<List<Size>>,
   members: [Size],
 ) -> List<Size>? {
-  if members.size <= most_pruned_in_full { return none }
+  if members.size <= largest_small_core { return none }
 
   few = min(members.size / members_per_short_pick, most_short_picks)
   at = try rankings.find_where(ranking => progress.would_open(ranking.first_items(few), members))

@@ -18,8 +18,8 @@ type Offer { waiter: Size, price: F64 }
 
 fn is_better(a: Offer, b: Offer) -> Bool { (a.price, a.waiter) < (b.price, b.waiter) }
 
-// Returns members whose canceling frees the core, the best first. It leaves `progress` as it found
-// it, but uses up the core's demand, so call it once for each core.
+// Returns members whose canceling frees the core, the best first. It leaves the demand and
+// `progress` as it found them.
 pub fn Demand.rank_hubs(
   edit self,
   edit progress: Progress,
@@ -45,8 +45,9 @@ pub fn Demand.rank_hubs(
     }
   }
 
+  @rewind(edit progress, mark)
+
   // A member that was set aside still has to be canceled if its condition is impossible.
-  progress.rewind(mark)
   progress.force(hubs)
   hubs.extend(members.filter(member => not progress.is_open[member]))
   progress.rewind(mark)
@@ -72,4 +73,13 @@ fn Demand.cancel(edit self, edit progress: Progress, waiter: Size) {
 
     counted += 1
   }
+}
+
+// Undoes each `cancel` since the mark.
+fn Demand.rewind(edit self, edit progress: Progress, mark: Size) {
+  for gate in progress.order[mark..] {
+    for input in progress.circuit.gates[gate].inputs { @counts[input] += 1 }
+  }
+
+  progress.rewind(mark)
 }

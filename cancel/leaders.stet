@@ -4,18 +4,34 @@
 import random
 import ../steps/progress { Progress }
 import ../stuck { Cost }
+import ./costs { total_cost }
 
 // If every wait has to be met, the search opens each gate about ln(n) times at worst. But a gate
 // that has many ways to open, and all that's behind it, could be opened for each of them.
 const budget_in_passes = 32
 
-// Returns just the cheapest member that frees the core alone, unless finding it would take too
-// long. Otherwise it returns those whom no other frees alone, which together free the core, with
-// those who free the most first. The members have to be in order of cost. It leaves `progress` as
-// it found it.
-pub fn find_leaders(edit progress: Progress, members: [Size], costs: [Cost]) -> List<Size> {
-  if progress.would_open(members[..1], members) { return [members[0]] }
+// Members whose canceling frees the core.
+pub type Leaders =
+  | unbeatable(List<Size>)  // No set costs less, so there's no need to look further.
+  | beatable(List<Size>)    // They're ranked with the best first, and some may be needless.
 
+// The members have to be in order of cost. It leaves `progress` as it found it.
+pub fn find_leaders(edit progress: Progress, members: [Size], costs: [Cost]) -> Leaders {
+  cheapest = members[0]
+  if progress.would_open([cheapest], members) { return :unbeatable([cheapest]) }
+
+  // No set costs less than the cheapest member. Several can match it, if they cost nothing.
+  leaders = rank_leaders(edit progress, members, costs)
+  if total_cost(leaders, costs) == costs[cheapest] {
+    :unbeatable(leaders)
+  } else {
+    :beatable(leaders)
+  }
+}
+
+// Ranks those whom no other member frees alone, with those who free the most first. If it finds any
+// that free the whole core alone, the cheapest of those is the whole ranking.
+fn rank_leaders(edit progress: Progress, members: [Size], costs: [Cost]) -> List<Size> {
   // In the snapshot's order, each member could free all those that were tried before it.
   var shuffled = copy members, rng = random.new(0)
   rng.shuffle(edit shuffled)

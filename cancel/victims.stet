@@ -132,10 +132,10 @@ fn search(
   exact_up_to: Size,
 ) -> List<Size> {
   members = core.sorted_by(member => costs[member])
-  leaders = find_leaders(edit progress, members, costs)
-
-  // No set costs less than the cheapest member.
-  if total_cost(leaders, costs) == costs[members[0]] { return leaders }
+  leaders = match find_leaders(edit progress, members, costs) {
+    :unbeatable(answer) => return answer
+    :beatable(ranking) => ranking
+  }
 
   if members.size > exact_up_to {
     return approximate(edit progress, edit demand, members, costs, leaders)

@@ -1,35 +1,33 @@
 // Worked cases with waiters that have priorities.
 
 import stuck { Condition, Waiter, analyze }
-
-fn waiter(id: Str, priority: Int, waits: Condition<Text> = :nothing) -> Waiter<Text> {
-  Waiter { id, waits, priority }
-}
-
-// Reads "a b" as a wait on a and a wait on b.
-fn on_each(ids: Str) -> List<Condition<Text>> { ids.words().map(id => Condition<Text>.on(id)) }
+import ./helpers/waiters { on_words, protected, waiter }
 
 test "running waiters are listed with the highest priority first" {
-  expect analyze([waiter("a", 1), waiter("b", 5), waiter("c", 3)]).free == ["b", "c", "a"]
+  expect analyze([
+    waiter("a", priority: 1),
+    waiter("b", priority: 5),
+    waiter("c", priority: 3),
+  ]).free == ["b", "c", "a"]
 }
 
 test "ties keep their order, the default is 0, and a priority may be negative" {
   report = analyze<Text>([
     Waiter { id: "a" },
-    waiter("b", -2),
-    waiter("c", 7),
-    waiter("d", 0),
-    waiter("e", 7),
+    waiter("b", priority: -2),
+    waiter("c", priority: 7),
+    waiter("d", priority: 0),
+    waiter("e", priority: 7),
   ])
   expect report.free == ["c", "e", "a", "d", "b"]
 }
 
 test "a request goes ahead of a batch job" {
   report = analyze([
-    waiter("batch", 1),
-    waiter("reply", 3, :all_of(on_each("query disk"))),
-    waiter("query", 5, :on("disk")),
-    waiter("disk", 9),
+    waiter("batch", priority: 1),
+    waiter("reply", :all_of(on_words("query disk")), priority: 3),
+    waiter("query", :on("disk"), priority: 5),
+    waiter("disk", priority: 9),
   ])
 
   expect report.free == ["disk", "query", "reply", "batch"]
@@ -37,10 +35,10 @@ test "a request goes ahead of a batch job" {
 
 test "priority orders those who proceed after the canceling, and doesn't choose whom to cancel" {
   report = analyze([
-    waiter("x", 9, :on("y")),
-    Waiter { ..waiter("y", 4, :on("x")), cost: 5 },
-    waiter("r", 2, :on("x")),
-    waiter("s", 6, :on("x")),
+    waiter("x", :on("y"), priority: 9),
+    waiter("y", :on("x"), cost: 5, priority: 4),
+    waiter("r", :on("x"), priority: 2),
+    waiter("s", :on("x"), priority: 6),
   ])
 
   expect report.cores == [["x", "y"]]
@@ -51,11 +49,11 @@ test "priority orders those who proceed after the canceling, and doesn't choose 
 
 test "a protected waiter's priority counts like anyone else's" {
   report = analyze([
-    Waiter { ..waiter("p", 1, :on("q")), cancelable: false },
-    Waiter { ..waiter("q", 8, :on("p")), cancelable: false },
-    waiter("w", 5, :on("p")),
-    waiter("idle", -1),
-    Waiter { ..waiter("disk", 2), cancelable: false },
+    protected("p", :on("q"), priority: 1),
+    protected("q", :on("p"), priority: 8),
+    waiter("w", :on("p"), priority: 5),
+    waiter("idle", priority: -1),
+    protected("disk", priority: 2),
   ])
 
   expect report.free == ["disk", "idle"]
@@ -65,11 +63,11 @@ test "a protected waiter's priority counts like anyone else's" {
 
 test "priorities beside an unbreakable group only order those who can proceed" {
   report = analyze([
-    Waiter { ..waiter("p", 0, :on("p")), cancelable: false },
-    waiter("x", 0, :on("x")),
-    waiter("low", 1, :on("x")),
-    waiter("either", 5, :any_of(on_each("p x"))),
-    waiter("both", 9, :all_of(on_each("p x"))),
+    protected("p", :on("p"), priority: 0),
+    waiter("x", :on("x"), priority: 0),
+    waiter("low", :on("x"), priority: 1),
+    waiter("either", :any_of(on_words("p x")), priority: 5),
+    waiter("both", :all_of(on_words("p x")), priority: 9),
   ])
 
   expect report.cores == [["p"], ["x"]]
@@ -87,16 +85,20 @@ test "a large snapshot is listed by priority" {
 }
 
 test "ties keep the order that they'd have with no priorities, and not the snapshot's" {
-  report = analyze([waiter("late", 1, :on("disk")), waiter("early", 1), waiter("disk", 2)])
+  report = analyze([
+    waiter("late", :on("disk"), priority: 1),
+    waiter("early", priority: 1),
+    waiter("disk", priority: 2),
+  ])
   expect report.free == ["disk", "early", "late"]
 }
 
 test "the highest and lowest priorities are like any others" {
   report = analyze([
-    waiter("lowest", Int.min_value()),
-    waiter("plain", 0),
-    waiter("nested", Int.max_value(), :all_of([:all_of([:nothing])])),
-    waiter("highest", Int.max_value()),
+    waiter("lowest", priority: Int.min_value()),
+    waiter("plain", priority: 0),
+    waiter("nested", :all_of([:all_of([:nothing])]), priority: Int.max_value()),
+    waiter("highest", priority: Int.max_value()),
   ])
 
   expect report.free == ["highest", "nested", "plain", "lowest"]
@@ -104,10 +106,10 @@ test "the highest and lowest priorities are like any others" {
 
 test "an urgent waiter comes straight after the less urgent one that it needs, and never before" {
   report = analyze([
-    waiter("reply", 9, :on("disk")),
-    waiter("disk", 1),
-    waiter("idle", 1),
-    waiter("batch", 5),
+    waiter("reply", :on("disk"), priority: 9),
+    waiter("disk", priority: 1),
+    waiter("idle", priority: 1),
+    waiter("batch", priority: 5),
   ])
 
   expect report.free == ["batch", "disk", "reply", "idle"]
@@ -115,11 +117,11 @@ test "an urgent waiter comes straight after the less urgent one that it needs, a
 
 test "nor does it come before what it needs after the canceling" {
   report = analyze([
-    waiter("x", 0, :on("x")),
-    waiter("reply", 9, :all_of(on_each("query running"))),
-    waiter("query", 1, :on("x")),
-    waiter("batch", 0, :on("x")),
-    waiter("running", -5),
+    waiter("x", :on("x"), priority: 0),
+    waiter("reply", :all_of(on_words("query running")), priority: 9),
+    waiter("query", :on("x"), priority: 1),
+    waiter("batch", :on("x"), priority: 0),
+    waiter("running", priority: -5),
   ])
 
   expect report.cancel == ["x"] and report.after_cancel == ["query", "reply", "batch"]
@@ -127,24 +129,33 @@ test "nor does it come before what it needs after the canceling" {
 
 test "an urgent waiter takes whichever way out opens first" {
   (waits, free) = each<(Condition<Text>, List<Text>)>(
-    (:any_of(on_each("a c")), ["c", "urgent", "b", "a"]),
-    (:all_of([:any_of([:at_least(2, on_each("a b c"))])]), ["c", "b", "urgent", "a"]),
+    (:any_of(on_words("a c")), ["c", "urgent", "b", "a"]),
+    (:all_of([:any_of([:at_least(2, on_words("a b c"))])]), ["c", "b", "urgent", "a"]),
   )
-  report = analyze([waiter("a", 1), waiter("b", 2), waiter("c", 3), waiter("urgent", 9, waits)])
+  report = analyze([
+    waiter("a", priority: 1),
+    waiter("b", priority: 2),
+    waiter("c", priority: 3),
+    waiter("urgent", waits, priority: 9),
+  ])
   expect report.free == free
 }
 
 test "priority isn't lent" {
-  report = analyze([waiter("reply", 9, :on("disk")), waiter("disk", 1), waiter("batch", 5)])
+  report = analyze([
+    waiter("reply", :on("disk"), priority: 9),
+    waiter("disk", priority: 1),
+    waiter("batch", priority: 5),
+  ])
   expect report.free == ["batch", "disk", "reply"]
 }
 
 test "a waiter that's held back doesn't hold up its equals" {
   report = analyze([
-    waiter("slow", 0),
-    waiter("fast", 9),
-    waiter("a", 5, :on("slow")),
-    waiter("b", 5, :on("fast")),
+    waiter("slow", priority: 0),
+    waiter("fast", priority: 9),
+    waiter("a", :on("slow"), priority: 5),
+    waiter("b", :on("fast"), priority: 5),
   ])
 
   expect report.free == ["fast", "b", "slow", "a"]

@@ -1,17 +1,7 @@
 // Worked cases with waiters that can't be canceled.
 
 import stuck { Condition, Cost, Plan, Report, Waiter, analyze }
-
-fn waiter(id: Str, waits: Condition<Text>, cost: Cost = 1) -> Waiter<Text> {
-  Waiter { id, waits, cost }
-}
-
-fn protected(id: Str, waits: Condition<Text> = :nothing) -> Waiter<Text> {
-  Waiter { id, waits, cancelable: false }
-}
-
-// Reads "a b" as a wait on a and a wait on b.
-fn on_each(ids: Str) -> List<Condition<Text>> { ids.words().map(id => Condition<Text>.on(id)) }
+import ./helpers/waiters { on_each, on_words, protected, waiter }
 
 // Writes "p (q, x)" if p is still blocked by q and x.
 fn still_stuck(report: Report<Text>) -> Text {
@@ -36,7 +26,7 @@ test "locks that are listed as waiters aren't canceled, and don't count toward t
 
 test "a protected circle with a way out isn't unbreakable" {
   report = analyze([
-    protected("p", :any_of(on_each("q x"))),
+    protected("p", :any_of(on_words("q x"))),
     protected("q", :on("p")),
     waiter("x", :on("p"), 9),
   ])
@@ -54,7 +44,7 @@ test "one core is for a person, and one for the program" {
     waiter("s", :on("r")),
     waiter("x", :on("y"), 2),
     waiter("y", :on("x"), 3),
-    waiter("z", :all_of(on_each("y q"))),
+    waiter("z", :all_of(on_words("y q"))),
   ])
 
   expect report.cores == [["p", "q"], ["x", "y"]]
@@ -70,7 +60,7 @@ test "one core is for a person, and one for the program" {
 
 test "nobody is canceled for a circle that passes through an unbreakable group" {
   report = analyze([
-    protected("p", :all_of(on_each("q x"))),
+    protected("p", :all_of(on_words("q x"))),
     protected("q", :on("p")),
     waiter("x", :on("p")),
   ])
@@ -81,7 +71,7 @@ test "nobody is canceled for a circle that passes through an unbreakable group" 
 }
 
 test "releasing only part of an unbreakable group can leave a deadlock for the next call" {
-  (p, job) = (protected("p", :all_of(on_each("q job"))), waiter("job", :on("p")))
+  (p, job) = (protected("p", :all_of(on_words("q job"))), waiter("job", :on("p")))
   before = analyze([p, protected("q", :on("p")), job])
   expect before.plans.map(plan => plan.unbreakable) == [[["p", "q"]]] and before.cancel.is_empty()
 
@@ -110,9 +100,9 @@ test "at a limit of 0, only a core with nobody to cancel has an exact plan" {
 
 test "one core can hold two unbreakable groups and a deadlock that can be broken" {
   report = analyze([
-    protected("p", :all_of(on_each("p x"))),
-    protected("q", :all_of(on_each("q p"))),
-    waiter("x", :all_of(on_each("y q")), 4),
+    protected("p", :all_of(on_words("p x"))),
+    protected("q", :all_of(on_words("q p"))),
+    waiter("x", :all_of(on_words("y q")), 4),
     waiter("y", :on("x"), 3),
   ])
 
@@ -126,7 +116,7 @@ fn quorum(protected_count: Int) -> List<Waiter<Text>> {
   ids: List<Text> = ["a", "b", "c", "d"]
   List.filled_by(4, at => Waiter {
     id: ids[at],
-    waits: :at_least(2, on_each(ids.filter(id => id != ids[at]).join(" "))),
+    waits: :at_least(2, on_each(ids.filter(id => id != ids[at]))),
     cost: at + 1,
     cancelable: at >= protected_count,
   })

@@ -1,9 +1,7 @@
-fn waiter(id: Str, waits: Condition<Text> = :nothing, cost: Cost = 1) -> Waiter<Text> {
-  Waiter { id, waits, cost }
-}
+// Worked cases in which nobody is protected or has a priority.
 
-// Reads "a b" as a wait on a and a wait on b.
-fn on_each(ids: Str) -> List<Condition<Text>> { ids.words().map(id => Condition<Text>.on(id)) }
+import stuck { Bystander, Condition, Cost, Plan, Report, Waiter, analyze }
+import ./helpers/waiters { on_each, on_words, waiter }
 
 test "an empty snapshot has nobody in it" {
   expect analyze<Text>([])
@@ -11,12 +9,12 @@ test "an empty snapshot has nobody in it" {
 }
 
 test "a circle with a way out isn't a deadlock" {
-  report = analyze([waiter("a", :on("b")), waiter("b", :any_of(on_each("a c"))), waiter("c")])
+  report = analyze([waiter("a", :on("b")), waiter("b", :any_of(on_words("a c"))), waiter("c")])
   expect report.free == ["c", "b", "a"]
 }
 
 test "two of these three and also that one" {
-  leader = waiter("leader", :all_of([:at_least(2, on_each("a b c")), :on("disk")]))
+  leader = waiter("leader", :all_of([:at_least(2, on_words("a b c")), :on("disk")]))
   others: List<Waiter<Text>> = [leader, waiter("a"), waiter("c", :on("leader"))]
   expect analyze(others + [waiter("b"), waiter("disk")]).free == ["a", "b", "disk", "leader", "c"]
   expect analyze(others + [waiter("b", :on("c")), waiter("disk")]).free == ["a", "disk"]
@@ -24,21 +22,21 @@ test "two of these three and also that one" {
 }
 
 test "a waiter that's listed twice counts twice" {
-  report = analyze([waiter("a", :at_least(2, on_each("a b b"))), waiter("b")])
+  report = analyze([waiter("a", :at_least(2, on_words("a b b"))), waiter("b")])
   expect report.free == ["b", "a"]
 }
 
 test "a condition that asks for nothing is met" {
   waits =
-    each<Condition<Text>>(:all_of([]), :at_least(0, []), :at_least(Int.min_value(), on_each("a")))
+    each<Condition<Text>>(:all_of([]), :at_least(0, []), :at_least(Int.min_value(), on_words("a")))
   expect analyze([waiter("a", waits)]).free == ["a"]
 }
 
 test "a condition that asks for more than it lists makes its waiter a core" {
   waits = each<Condition<Text>>(
     :any_of([]),
-    :at_least(2, on_each("b")),
-    :at_least(Int.max_value(), on_each("b")),
+    :at_least(2, on_words("b")),
+    :at_least(Int.max_value(), on_words("b")),
   )
   report = analyze([waiter("a", waits), waiter("b")])
   expect report.free == ["b"] and report.cores == [["a"]]
@@ -55,20 +53,20 @@ test "a waiter that waits for itself is a core" {
 }
 
 test "a circle whose way out is deadlocked is only a bystander" {
-  report = beside_a_deadlock([waiter("a", :on("b")), waiter("b", :any_of(on_each("a x")))])
+  report = beside_a_deadlock([waiter("a", :on("b")), waiter("b", :any_of(on_words("a x")))])
   expect report.cores == [["x", "y"]]
 }
 
 test "a deadlock that also waits on another is a core of its own" {
-  report = beside_a_deadlock([waiter("a", :on("b")), waiter("b", :all_of(on_each("a x")))])
+  report = beside_a_deadlock([waiter("a", :on("b")), waiter("b", :all_of(on_words("a x")))])
   expect report.cores == [["x", "y"], ["a", "b"]]
 }
 
 test "deadlocks that wait on each other both ways are one core" {
   report = analyze([
-    waiter("x", :all_of(on_each("y a")), 4),
+    waiter("x", :all_of(on_words("y a")), 4),
     waiter("y", :on("x")),
-    waiter("a", :all_of(on_each("b x")), 5),
+    waiter("a", :all_of(on_words("b x")), 5),
     waiter("b", :on("a")),
   ])
 
@@ -79,7 +77,7 @@ test "deadlocks that wait on each other both ways are one core" {
 
 test "a wait that can't help still pulls its waiter into the core" {
   report = analyze([
-    waiter("a", :at_least(3, on_each("b c")), 9),
+    waiter("a", :at_least(3, on_words("b c")), 9),
     waiter("b", :on("a")),
     waiter("c", :on("a")),
   ])
@@ -90,7 +88,7 @@ test "a wait that can't help still pulls its waiter into the core" {
 
 test "a wait in a part that's already met doesn't pull anyone into a core" {
   report = analyze([
-    waiter("a", :all_of([:on("b"), :any_of(on_each("c running"))])),
+    waiter("a", :all_of([:on("b"), :any_of(on_words("c running"))])),
     waiter("b", :on("a")),
     waiter("c", :on("a")),
     waiter("running"),
@@ -101,10 +99,10 @@ test "a wait in a part that's already met doesn't pull anyone into a core" {
 
 test "two deadlocks that are only joined by a bystander are separate cores" {
   report = beside_a_deadlock([
-    waiter("a", :all_of(on_each("a c link"))),
-    waiter("c", :all_of(on_each("a"))),
-    waiter("link", :any_of(on_each("b x"))),
-    waiter("b", :all_of(on_each("b a"))),
+    waiter("a", :all_of(on_words("a c link"))),
+    waiter("c", :all_of(on_words("a"))),
+    waiter("link", :any_of(on_words("b x"))),
+    waiter("b", :all_of(on_words("b a"))),
   ])
 
   expect report.cores == [["x", "y"], ["a", "c"], ["b"]]
@@ -116,7 +114,7 @@ test "cores are in order of their first members, and the rest is in the snapshot
     waiter("y", :on("b"), 1),
     waiter("b", :on("y"), 9),
     waiter("a", :on("z"), 1),
-    waiter("tied", :all_of(on_each("b a"))),
+    waiter("tied", :all_of(on_words("b a"))),
   ])
 
   expect report.cores == [["z", "a"], ["y", "b"]]
@@ -128,9 +126,9 @@ test "a bystander is told who blocks it, and which core is nearest" {
   report = beside_a_deadlock([
     waiter("self", :on("self")),
     waiter("running"),
-    waiter("near", :all_of([:on("self"), :any_of(on_each("x running")), :on("self")])),
+    waiter("near", :all_of([:on("self"), :any_of(on_words("x running")), :on("self")])),
     waiter("far", :on("near")),
-    waiter("both", :all_of(on_each("far y running"))),
+    waiter("both", :all_of(on_words("far y running"))),
   ])
 
   expect report.cores == [["x", "y"], ["self"]]
@@ -155,9 +153,9 @@ test "a circle loses its cheapest member, and never a bystander" {
 
 test "each core has a plan with its own share of the cancel set" {
   waiters: List<Waiter<Text>> = [
-    waiter("a", :all_of(on_each("a c")), 2),
+    waiter("a", :all_of(on_words("a c")), 2),
     waiter("b", :on("b"), 4),
-    waiter("c", :all_of(on_each("a c")), 8),
+    waiter("c", :all_of(on_words("a c")), 8),
   ]
 
   report = analyze(waiters, exact_up_to: 1)
@@ -169,7 +167,7 @@ test "each core has a plan with its own share of the cancel set" {
 }
 
 test "a waiter that costs nothing is still spared if it can be" {
-  report = analyze([waiter("a", :all_of(on_each("a b")), 3), waiter("b", :on("a"), 0)])
+  report = analyze([waiter("a", :all_of(on_words("a b")), 3), waiter("b", :on("a"), 0)])
   expect report.cancel == ["a"]
 }
 
@@ -200,7 +198,7 @@ fn pipeline() -> List<Waiter<Text>> {
   for stage in ["build", "test", "pack"] {
     ids = List.filled_by(100, n => "{stage}{n}")
     jobs.append(ids.map(id => waiter(id, waits)))
-    waits = :all_of(ids.map(id => Condition<Text>.on(id)))
+    waits = :all_of(on_each(ids))
   }
 
   jobs + [waiter("plan", waits)]

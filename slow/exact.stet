@@ -2,17 +2,12 @@
 // it can cost. It takes some minutes, so the gate leaves it out. Time it with `stet build`.
 
 import random
-import stuck { Condition, Waiter, analyze }
-
-type Snapshot = List<Waiter<Int>>
+import stuck { Condition, Waiter }
+import ../tests/helpers/shapes { Snapshot, quorums }
+import ../tests/helpers/timing { timed }
+import ../tests/helpers/waiters { on_each, on_range }
 
 const most_ns_per_wait = 50
-
-fn on_each(ids: [Int]) -> List<Condition<Int>> { ids.map(id => Condition<Int>.on(id)) }
-
-fn on_range(first: Int, count: Size) -> List<Condition<Int>> {
-  on_each(List.filled_by(count, at => first + at))
-}
 
 // A quorum, whose members also need the end of a mesh of protected waiters that can't be
 // merged.
@@ -38,11 +33,7 @@ fn spelled_out_quorum() -> Snapshot {
 
 // Groups of 17 that each need 9 of their group. Protecting one of each puts them within the limit.
 fn protected_quorums(count: Size) -> Snapshot {
-  List.filled_by(count * 17, id => Waiter {
-    id,
-    waits: :at_least(9, on_range(id / 17 * 17, 17)),
-    cancelable: id % 17 != 0,
-  })
+  quorums(count, 17, need: 9).map(waiter => Waiter { ..waiter, cancelable: waiter.id % 17 != 0 })
 }
 
 fn wait_count(condition: Condition<Int>) -> Int {
@@ -52,20 +43,12 @@ fn wait_count(condition: Condition<Int>) -> Int {
   }
 }
 
-fn timed(waiters: Snapshot, exact_up_to: Size) -> Duration {
-  start = Clock.monotonic()
-  _ = analyze(waiters, exact_up_to)
-  Clock.monotonic() - start
-}
-
 fn check(name: Str, waiters: Snapshot, cancelable_per_core: Size) {
   waits = waiters.sum(waiter => wait_count(waiter.waits))
   allowed = Duration.from_ms((1 << cancelable_per_core) * waits * most_ns_per_wait / 1_000_000)
-  time = timed(waiters, 16)
-  Console.print(
-    "{name}: {waits} waits took {time} of {allowed}, or {timed(waiters, 0)} with no search"
-  )
-
+  time = timed(waiters).time
+  guess_time = timed(waiters, exact_up_to: 0).time
+  Console.print("{name}: {waits} waits took {time} of {allowed}, or {guess_time} with no search")
   if time > allowed { panic("{name} took longer than README.md says") }
 }
 

@@ -2,9 +2,10 @@
 // quick and loses little.
 
 import random
-import stuck { Condition, Cost, Report, Waiter, analyze }
-
-type Snapshot = List<Waiter<Int>>
+import stuck { Condition, Cost, Waiter }
+import ../tests/helpers/shapes { Snapshot, ring }
+import ../tests/helpers/timing { analyze_timed, scale_argument, timed }
+import ../tests/helpers/waiters { on_each }
 
 // The lock 0 waits on the last of the stages 1 to n. Each of those needs the one before it and its
 // own worker, which waits on the lock.
@@ -35,27 +36,11 @@ fn scatter(waiters: Snapshot) -> Snapshot {
   List.filled_by(waiters.size, at => waiters[at * 7919 % waiters.size])
 }
 
-fn timed(waiters: Snapshot) -> (Report<Int>, Duration) {
-  start = Clock.monotonic()
-  report = analyze(waiters)
-  (report, Clock.monotonic() - start)
-}
-
-// The limit is set by a plain ring of the same size, so that it suits a slow or busy machine.
-fn analyze_quickly(name: Str, waiters: Snapshot) -> Report<Int> {
-  (_, ring_time) =
-    timed(List.filled_by(waiters.size, id => Waiter { id, waits: :on((id + 1) % waiters.size) }))
-  (report, time) = timed(waiters)
-  Console.print(
-    "{name}: {waiters.size} waiters, {report.cancel.size} canceled for {report.cancel_cost}, {time.ms()} ms"
-  )
-
-  if time > ring_time * 100 + 2s { panic("{name} is slow, as a ring took {ring_time.ms()} ms") }
-  report
-}
+// It's set by a plain ring of the same size, so that it suits a slow or busy machine.
+fn time_limit(size: Size) -> Duration { timed(ring(size)).time * 100 + 2s }
 
 fn check_one_cancel(name: Str, waiters: Snapshot, choices: [Int], cost: Int) {
-  report = analyze_quickly(name, waiters)
+  report = analyze_timed(name, waiters, time_limit(waiters.size))
   if report.cores.size != 1 { panic("{name} should have one core") }
   if report.cancel.size != 1 or not choices.has(report.cancel[0]) or report.cancel_cost != cost {
     panic("{name} should cancel one of {choices}, for {cost}")
@@ -86,9 +71,8 @@ fn check_cheap_workers() {
     rest = stages.map(stage => Waiter { ..stage, cost: 1 << 40, cancelable })
       + [Waiter { ..lock, cost: 1 << 40, cancelable }]
     name = "workers under {highest}, and the rest {if cancelable { "costly" } else { "protected" }}"
-    if analyze_quickly(name, cheap + rest).cancel != cheap.map(worker => worker.id) {
-      panic("{name} should cancel the workers")
-    }
+    report = analyze_timed(name, cheap + rest, time_limit(cheap.size + rest.size))
+    if report.cancel != cheap.map(worker => worker.id) { panic("{name} should cancel the workers") }
   }
 }
 
@@ -126,7 +110,8 @@ fn shifted(condition: Condition<Int>, offset: Int) -> Condition<Int> {
 
 fn check_linked_grids(side: Size) {
   name = "32 grids of {side} by {side}"
-  report = analyze_quickly(name, scatter(link_in_ring(List.filled(32, grid(side, side)))))
+  waiters = scatter(link_in_ring(List.filled(32, grid(side, side))))
+  report = analyze_timed(name, waiters, time_limit(waiters.size))
   if report.cores.size != 1 or report.cancel.size != 32 or report.cancel_cost != 32 {
     panic("{name} should be one core, and cancel 32")
   }
@@ -136,8 +121,6 @@ type Shape = pipeline | square | strip | layers | tree | jobs | quorums
 type Order = natural | reversed | rotated | half_shuffled | shuffled
 type Costs = equal | uneven | cheap_workers
 type Protection = nobody | first | half
-
-fn on_each(ids: [Int]) -> List<Condition<Int>> { ids.map(id => Condition<Int>.on(id)) }
 
 // Jobs that each need some earlier ones, apart from the first, which waits by mistake on the last.
 fn job_graph(size: Size, condition_of: fn(Int) -> Condition<Int>) -> Snapshot {
@@ -216,7 +199,8 @@ fn check_drawn(seed: Int, size: Size, shape: Shape, order: Order, costs: Costs) 
 
   fair_cost = min(waiters[last].cost, waiters[if waiters[0].cancelable { 0 } else { last }].cost)
   name = "{shape}, {order}, {costs} costs, {protection} protected"
-  report = analyze_quickly(name, reorder(edit rng, waiters, order))
+  limit = time_limit(waiters.size)
+  report = analyze_timed(name, reorder(edit rng, waiters, order), limit)
   if report.cancel_cost > fair_cost { panic("{name} should cost at most {fair_cost}") }
 }
 
@@ -229,18 +213,14 @@ fn check_drawn_ring(seed: Int, size: Size, shape: Shape, order: Order, costs: Co
   for edit waiter in waiters { waiter.cost = draw_cost(edit rng, costs, waiter, size) }
   fair_cost = waiters.sum(waiter => if waiter.id % part.size == 0 { waiter.cost } else { 0 })
   name = "{count} of {shape}, {order}, {costs} costs"
-  report = analyze_quickly(name, reorder(edit rng, waiters, order))
+  limit = time_limit(waiters.size)
+  report = analyze_timed(name, reorder(edit rng, waiters, order), limit)
   if report.cancel_cost * 4 > fair_cost * 5 { panic("{name} should cost about {fair_cost}") }
 }
 
 // An argument multiplies the sizes of the shapes that are drawn.
 fn main() {
-  scale = if Env.args() is [arg] {
-    arg.to_int() else panic("the scale is a whole number")
-  } else {
-    1
-  }
-
+  scale = scale_argument()
   var seed = 0
   for shape in Shape.all {
     for order in Order.all {

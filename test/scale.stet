@@ -2,11 +2,10 @@
 // An argument multiplies their sizes.
 
 import random
-import stuck { Condition, Waiter, analyze }
-
-type Snapshot = List<Waiter<Int>>
-
-fn on_each(ids: [Int]) -> List<Condition<Int>> { ids.map(id => Condition<Int>.on(id)) }
+import stuck { Condition, Waiter }
+import ../tests/helpers/shapes { Snapshot, prioritize, quorums, ring, stars, tangle }
+import ../tests/helpers/timing { analyze_timed, scale_argument }
+import ../tests/helpers/waiters { on_each }
 
 fn chain(size: Size) -> Snapshot {
   List.filled_by(size, id => Waiter {
@@ -28,10 +27,6 @@ fn jobs(size: Size) -> Snapshot {
   })
 }
 
-fn ring(size: Size) -> Snapshot {
-  List.filled_by(size, id => Waiter { id, waits: :on((id + 1) % size) })
-}
-
 fn two_way_ring(size: Size) -> Snapshot {
   List.filled_by(size, id => Waiter {
     id,
@@ -42,17 +37,6 @@ fn two_way_ring(size: Size) -> Snapshot {
 // Deadlocked pairs, each of which also waits on the pair before it.
 fn pairs(size: Size) -> Snapshot {
   List.filled_by(size, id => Waiter { id, waits: :all_of(on_each([id ^ 1, max(id - 2, 0)])) })
-}
-
-fn star(size: Size) -> Snapshot {
-  var waiters = List.filled_by(size, id => Waiter { id, waits: :on(0) })
-  waiters[0] = Waiter {
-    id: 0,
-    waits: :all_of(List.filled_by(size - 1, at => :on(at + 1))),
-    cost: 5,
-  }
-
-  waiters
 }
 
 // A ring of stages, whose 20 jobs each need two of the next stage. It has long circles and no
@@ -68,23 +52,6 @@ fn deeply_nested(depth: Size) -> Snapshot {
   var waits = Condition<Int>.on(0)
   for _ in 0..depth { waits = :all_of([:nothing, waits]) }
   [Waiter { id: 0, waits }]
-}
-
-// Each waiter needs `need` of three others, picked at random.
-fn tangle(size: Size, need: Int) -> Snapshot {
-  var rng = random.new(1)
-  List.filled_by(size, id => {
-    others = List.filled_by(3, _ => (id + 1 + rng.below(size - 1)) % size)
-    Waiter { id, waits: :at_least(need, on_each(others)), cost: 1 + rng.below(9) }
-  })
-}
-
-// Groups of 16 that each need half of their group, which is hard on the exact search.
-fn quorums(size: Size) -> Snapshot {
-  List.filled_by(size, id => Waiter {
-    id,
-    waits: :at_least(8, on_each(List.filled_by(16, at => id / 16 * 16 + at))),
-  })
 }
 
 // Cores that come loose one at a time, which is the worst case for finding them.
@@ -126,20 +93,8 @@ fn protect(take waiters: Snapshot, period: Int) -> Snapshot {
   waiters
 }
 
-fn prioritize(take waiters: Snapshot) -> Snapshot {
-  var rng = random.new(2)
-  for edit waiter in waiters { waiter.priority = rng.below(1_000_000) }
-  waiters
-}
-
 fn check(name: Str, waiters: Snapshot, cores: Int, canceled: Int?, unbreakable: Int? = 0) {
-  start = Clock.monotonic()
-  report = analyze(waiters)
-  time = Clock.monotonic() - start
-  Console.print(
-    "{name}: {waiters.size} waiters, {report.cores.size} cores, {report.cancel.size} canceled for {report.cancel_cost}, {time.ms()} ms"
-  )
-
+  report = analyze_timed(name, waiters)
   if report.cores.size != cores { panic("{name} should have {cores} cores") }
   if canceled is some(count) and report.cancel.size != count {
     panic("{name} should cancel {count}")
@@ -155,25 +110,25 @@ fn check(name: Str, waiters: Snapshot, cores: Int, canceled: Int?, unbreakable: 
   }
 }
 
-fn main() {
-  scale = if Env.args() is [arg] {
-    arg.to_int() else panic("the scale is a whole number")
-  } else {
-    1
-  }
+fn check_with_priorities(name: Str, take waiters: Snapshot, cores: Int, canceled: Int) {
+  var rng = random.new(2)
+  check("{name} with priorities", prioritize(edit rng, waiters, 1_000_000), cores, canceled)
+}
 
+fn main() {
+  scale = scale_argument()
   size = 100_000 * scale
   check("chain", chain(size), 0, 0)
   check("ring", ring(size), 1, 1)
   check("two-way ring", two_way_ring(size), 1, size / 2)
   check("pairs", pairs(size), size / 2, size / 2)
-  check("star", star(size), 1, 1)
+  check("star", stars(1, size, hub_cost: 5), 1, 1)
   check("ladder", ladder(size), 1, 20)
   check("deeply nested", deeply_nested(size), 1, 1)
-  check("any of three", tangle(size, 1), 1, 1)
-  check("two of three", tangle(size / 10, 2), 1, none)
-  check("all of three", tangle(size / 10, 3), 1, none)
-  check("quorums", quorums(160 * scale), 10 * scale, 80 * scale)
+  check("any of three", tangle(1, size, need: 1), 1, 1)
+  check("two of three", tangle(1, size / 10, need: 2), 1, none)
+  check("all of three", tangle(1, size / 10, need: 3), 1, none)
+  check("quorums", quorums(10 * scale, 16, need: 8), 10 * scale, 80 * scale)
   check("onion", onion(size / 100), size / 100, size / 100)
 
   check("protected ring", protect(ring(size), size + 1), 1, 0, 1)
@@ -182,18 +137,18 @@ fn main() {
   check("mostly protected two-way ring", protect(two_way_ring(size), 4), 1, 0, size / 4)
   check("protected pairs", protect(pairs(size), size + 1), size / 2, 0, size / 2)
   check("half-protected pairs", protect(pairs(size), 2), size / 2, size / 2 - 1, 1)
-  check("half-protected star", protect(star(size), 2), 1, 0, 1)
+  check("half-protected star", protect(stars(1, size, hub_cost: 5), 2), 1, 0, 1)
   check("half-protected ladder", protect(ladder(size), 2), 1, 10, 10)
-  check("half-protected two of three", protect(tangle(size / 10, 2), 2), 1, none, none)
-  check("half-protected all of three", protect(tangle(size / 10, 3), 2), 1, none, none)
+  check("half-protected two of three", protect(tangle(1, size / 10, need: 2), 2), 1, none, none)
+  check("half-protected all of three", protect(tangle(1, size / 10, need: 3), 2), 1, none, none)
   check("relayed quorum", relayed_quorum(size), 1, 8)
   check("quorum behind a braid", braided_quorum(size, false), 1, 8)
   check("quorum behind a braid of choices", braided_quorum(size, true), 1, 8)
 
-  check("running with priorities", prioritize(running(size)), 0, 0)
-  check("chain with priorities", prioritize(chain(size)), 0, 0)
-  check("jobs with priorities", prioritize(jobs(size)), 0, 0)
-  check("star with priorities", prioritize(star(size)), 1, 1)
-  check("pairs with priorities", prioritize(pairs(size)), size / 2, size / 2)
-  check("any of three with priorities", prioritize(tangle(size, 1)), 1, 1)
+  check_with_priorities("running", running(size), 0, 0)
+  check_with_priorities("chain", chain(size), 0, 0)
+  check_with_priorities("jobs", jobs(size), 0, 0)
+  check_with_priorities("star", stars(1, size, hub_cost: 5), 1, 1)
+  check_with_priorities("pairs", pairs(size), size / 2, size / 2)
+  check_with_priorities("any of three", tangle(1, size, need: 1), 1, 1)
 }

@@ -2,50 +2,29 @@
 // the heuristics' plans do.
 
 import random
-import stuck { Condition, Cost, Report, Waiter, analyze }
+import stuck { Condition, Cost, Report, Waiter }
+import ../tests/helpers/shapes { Snapshot, stars }
+import ../tests/helpers/timing { analyze_timed, timed }
+import ../tests/helpers/waiters { on_range }
 
-type Snapshot = List<Waiter<Int>>
-
-// Each server is listed before its 15 clients, waits on all of them, and is waited on by each.
-fn stars(count: Size, server_cost: Cost) -> Snapshot {
-  List.filled_by(count * 16, id => if id % 16 == 0 {
-    Waiter { id, waits: :all_of(List.filled_by(15, at => :on(id + 1 + at))), cost: server_cost }
-  } else {
-    Waiter { id, waits: :on(id / 16 * 16) }
-  })
-}
-
-fn timed(waiters: Snapshot, exact_up_to: Size) -> (Report<Int>, Duration) {
-  start = Clock.monotonic()
-  report = analyze(waiters, exact_up_to)
-  (report, Clock.monotonic() - start)
-}
-
-fn analyze_quickly(name: Str, waiters: Snapshot) -> Report<Int> {
-  (_, guess_time) = timed(waiters, 0)
-  (report, time) = timed(waiters, 16)
-  Console.print("{name}: {report.cores.size} cores cost {report.cancel_cost}, {time.ms()} ms")
-  if time > guess_time * 5 + 500ms {
-    panic("{name} is slow, as guessing took {guess_time.ms()} ms")
-  }
-
+fn exact_report(name: Str, waiters: Snapshot) -> Report<Int> {
+  report = analyze_timed(name, waiters, timed(waiters, exact_up_to: 0).time * 5 + 500ms)
   if not report.plans.all(plan => plan.is_exact) { panic("{name} should have exact plans") }
   report
 }
 
+// Each server is the hub of 15 clients.
 fn check_stars(server_cost: Cost, are_servers_canceled: Bool, cost: Int) {
   name = "servers that cost {server_cost}"
-  waiters = stars(10_000, server_cost)
-  report = analyze_quickly(name, waiters)
+  waiters = stars(10_000, 16, server_cost)
+  report = exact_report(name, waiters)
   canceled = waiters.map(waiter => waiter.id).filter(id => (id % 16 == 0) == are_servers_canceled)
   if report.cores.size != 10_000 or report.cancel != canceled or report.cancel_cost != cost {
     panic("{name} should be 10,000 cores that cost {cost}")
   }
 }
 
-fn all_of_ids(from: Int, to: Int) -> Condition<Int> {
-  :all_of(List.filled_by(to - from, at => :on(from + at)))
-}
+fn all_of_ids(from: Int, to: Int) -> Condition<Int> { :all_of(on_range(from, to - from)) }
 
 // Adds a core of 16, whose servers and clients each wait on all of the other kind, and returns the
 // least that it can cost. All of one kind have to go, and so does a client that waits on itself.
@@ -92,9 +71,7 @@ fn check_drawn(server_count: Size, is_locked: Bool) {
 
   rng.shuffle(edit waiters)
   name = "{server_count} servers {if is_locked { "behind a lock" } else { "with no lock" }}"
-  if analyze_quickly(name, waiters).cancel_cost != cheapest {
-    panic("{name} should cost {cheapest}")
-  }
+  if exact_report(name, waiters).cancel_cost != cheapest { panic("{name} should cost {cheapest}") }
 }
 
 fn main() {

@@ -1,6 +1,7 @@
 // Worked cases in which nobody is protected or has a priority.
 
 import stuck { Bystander, Condition, Cost, Plan, Report, Waiter, analyze }
+import ./helpers/shapes { stars }
 import ./helpers/waiters { on_each, on_words, waiter }
 
 test "an empty snapshot has nobody in it" {
@@ -180,20 +181,21 @@ test "the largest costs add up exactly" {
   expect report.cancel_cost == 3 * i128(Int.max_value())
 }
 
-// A hub that's in a deadlock with each of 30 spokes, which cost 1 each.
-fn star(hub_cost: Cost) -> List<Waiter<Text>> {
-  spokes = List.filled_by(30, n => waiter("spoke{n}", :on("hub")))
-  spokes + [waiter("hub", :all_of(spokes.map(spoke => Condition<Text>.on(spoke.id))), hub_cost)]
-}
+test "a hub is canceled in place of its 30 spokes, unless it costs more than all of them" {
+  is_hub_last = each(true, false)
+  var cheap = stars(1, 31, hub_cost: 29), costly = stars(1, 31, hub_cost: 31)
+  if is_hub_last {
+    cheap.push(cheap.remove(0))
+    costly.push(costly.remove(0))
+  }
 
-test "a hub is canceled in place of its spokes, unless it costs more than all of them" {
-  expect analyze(star(29)).cancel == ["hub"]
-  expect analyze(star(31)).cancel_cost == 30
+  expect analyze(cheap).cancel == [0]
+  expect analyze(costly).cancel_cost == 30
 }
 
 // Three stages of 100 jobs. Each job needs all of the stage before it, and the first stage needs
 // the plan, which by mistake waits for the last.
-fn pipeline() -> List<Waiter<Text>> {
+fn staged_build() -> List<Waiter<Text>> {
   var jobs = List<Waiter<Text>>(), waits = Condition<Text>.on("plan")
   for stage in ["build", "test", "pack"] {
     ids = List.filled_by(100, n => "{stage}{n}")
@@ -205,13 +207,13 @@ fn pipeline() -> List<Waiter<Text>> {
 }
 
 test "the one waiter that every circle passes through is canceled, and not a whole stage" {
-  report = analyze(pipeline())
+  report = analyze(staged_build())
   expect report.cancel_cost == 1 and report.cancel == ["plan"]
 }
 
 test "of two waiters that every circle passes through, the cheaper is canceled" {
   (plan_cost, review_cost) = each((3, 50), (50, 3))
-  var jobs = pipeline()
+  var jobs = staged_build()
   review = waiter("review", jobs.remove(jobs.size - 1).waits, review_cost)
   expect analyze(jobs + [review, waiter("plan", :on("review"), plan_cost)]).cancel_cost == 3
 }

@@ -3,6 +3,7 @@
 
 import random
 import stuck { Condition, Cost, Report, Waiter, analyze }
+import ./helpers/shapes { on_random_others, prioritize, tangle }
 
 fn is_met(condition: Condition<Int>, released: [Int]) -> Bool {
   match condition {
@@ -274,19 +275,10 @@ test "the cancel set and the bystanders are right in snapshots too large to try 
   }
 }
 
-// Each waiter needs two or all of three others, which usually makes one large core.
-fn random_tangle(seed: Int, size: Size) -> List<Waiter<Int>> {
-  var rng = random.new(seed)
-  List.filled_by(size, id => {
-    others = List.filled_by(3, _ => Condition<Int>.on((id + 1 + rng.below(size - 1)) % size))
-    Waiter { id, waits: :at_least(2 + rng.below(2), others), cost: 1 + rng.below(9) }
-  })
-}
-
 test "on tangles of 24 waiters, the heuristics average within 4% of the cheapest" {
   var estimated: i128 = 0, cheapest: i128 = 0
   for seed in 0..200 {
-    waiters = random_tangle(seed, 24)
+    waiters = tangle(seed, 24)
     estimated += analyze(waiters, exact_up_to: 0).cancel_cost
     cheapest += analyze(waiters, exact_up_to: 24).cancel_cost
   }
@@ -308,7 +300,7 @@ fn sets_cheaper_than(waiters: [Waiter<Int>], limit: i128) -> List<List<Int>> {
 fn hard_cores(size: Size) -> List<List<Waiter<Int>>> {
   var found = List<List<Waiter<Int>>>()
   for seed in 0..1000 {
-    waiters = random_tangle(seed, size)
+    waiters = tangle(seed, size)
     guess = analyze(waiters, exact_up_to: 0)
     if guess.cores[0].size == size
         and analyze(waiters, exact_up_to: 99).cancel_cost < guess.cancel_cost {
@@ -336,8 +328,7 @@ fn dense_tangle(seed: Int, size: Size) -> List<Waiter<Int>> {
   var rng = random.new(seed)
   (wait_count, least_cost) = (2 + rng.below(size), if rng.chance(0.3) { 1 << 62 } else { 0 })
   List.filled_by(size, id => {
-    others =
-      List.filled_by(wait_count, _ => Condition<Int>.on((id + 1 + rng.below(size - 1)) % size))
+    others = on_random_others(edit rng, id, size, wait_count)
     need = if rng.chance(0.1) { wait_count + 1 } else { wait_count - rng.below(2) }
     Waiter { id, waits: :at_least(need, others), cost: least_cost + rng.below(20) }
   })
@@ -405,7 +396,7 @@ test "a core of 16 that waits through protected locks is still within the limit"
 test "a large core with few cancelable members loses the cheapest set" {
   for seed in 0..150 {
     var waiters = random_snapshot(seed, 30)
-    if seed % 2 == 0 { waiters = random_tangle(seed, 10 + seed % 10) }
+    if seed % 2 == 0 { waiters = tangle(seed, 10 + seed % 10) }
     for at, edit waiter in waiters { waiter.cancelable = at < 7 }
     report = analyze(waiters, exact_up_to: 7)
     expect_sound_cancel(waiters, report, stuck_after(waiters, []))
@@ -415,8 +406,8 @@ test "a large core with few cancelable members loses the cheapest set" {
 
 test "the rules hold for small tangles" {
   for seed in 0..100 {
-    expect_rules(random_tangle(seed, 8))
-    expect_rules(protect_some(random_tangle(seed, 8), seed))
+    expect_rules(tangle(seed, 8))
+    expect_rules(protect_some(tangle(seed, 8), seed))
   }
 }
 
@@ -485,22 +476,21 @@ fn expect_only_reordered(waiters: [Waiter<Int>]) {
 }
 
 // The priorities are anywhere from mostly tied to mostly different.
-fn prioritize(take waiters: List<Waiter<Int>>, seed: Int) -> List<Waiter<Int>> {
+fn with_random_priorities(take waiters: List<Waiter<Int>>, seed: Int) -> List<Waiter<Int>> {
   var rng = random.new(seed ^ 0x5555)
   levels = 2 + rng.below(waiters.size)
-  for edit waiter in waiters { waiter.priority = rng.below(levels) - 1 }
-  waiters
+  prioritize(edit rng, waiters, levels)
 }
 
 test "the rules hold for any snapshot with priorities" (seed: Int, is_protecting: Bool) {
-  waiters = prioritize(random_snapshot(seed, 8), seed)
+  waiters = with_random_priorities(random_snapshot(seed, 8), seed)
   expect_rules(if is_protecting { protect_some(waiters, seed) } else { waiters })
 }
 
 test "priorities put the most urgent first, and change nothing else" {
   most_waiters = each(8, 40)
   for seed in 0..500 {
-    waiters = prioritize(random_snapshot(seed, most_waiters), seed)
+    waiters = with_random_priorities(random_snapshot(seed, most_waiters), seed)
     expect_only_reordered(waiters)
     expect_only_reordered(protect_some(waiters, seed))
   }
@@ -520,7 +510,7 @@ test "that holds for any four conditions and priorities" (
 test "a list is simply sorted by priority whenever its waiters can proceed in that order" {
   var moved = 0
   for seed in 0..1500 {
-    waiters = prioritize(random_snapshot(seed, 8), seed)
+    waiters = with_random_priorities(random_snapshot(seed, 8), seed)
     (plain, report) = (analyze(with_priority(waiters, 0)), analyze(waiters))
     lists: List<(List<Int>, List<Int>, List<Int>)> = [
       ([], plain.free, report.free),

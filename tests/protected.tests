@@ -1,6 +1,7 @@
 // Worked cases with waiters that can't be canceled.
 
-import stuck { Condition, Cost, Plan, Report, Waiter, analyze }
+import stuck { Cost, Plan, Report, Waiter, analyze }
+import ./helpers/shapes { Snapshot, ring }
 import ./helpers/waiters { on_each, on_words, protected, waiter }
 
 // Writes "p (q, x)" if p is still blocked by q and x.
@@ -142,23 +143,22 @@ test "a protected waiter whose condition can never be met is an unbreakable grou
 }
 
 // 100,000 waiters in a ring. Only those that are given a cost can be canceled.
-fn ring(costs: Map<Int, Cost>) -> List<Waiter<Int>> {
-  List.filled_by(100_000, id => Waiter {
-    id,
-    waits: :on((id + 1) % 100_000),
-    cost: costs.get(id) else 1,
-    cancelable: costs.has(id),
+fn protected_ring(costs: Map<Int, Cost>) -> Snapshot {
+  ring(100_000).map(member => Waiter {
+    ..member,
+    cost: costs.get(member.id) else 1,
+    cancelable: costs.has(member.id),
   })
 }
 
 test "a large core with few choices gets an exact plan" {
-  report = analyze(ring(Map.of_pairs([(10, 7), (500, 5), (70_000, 6)])))
+  report = analyze(protected_ring(Map.of_pairs([(10, 7), (500, 5), (70_000, 6)])))
   expect report.cancel == [500] and report.cancel_cost == 5 and report.plans[0].is_exact
   expect report.after_cancel.size == 99_999 and report.after_cancel[0] == 499
 }
 
 test "a large core with no choices is one unbreakable group" {
-  report = analyze(ring(Map()))
+  report = analyze(protected_ring(Map()))
   everyone = List<Int>.filled_by(100_000, id => id)
   expect report.plans[0].unbreakable == [everyone] and report.cancel.is_empty()
   expect report.still_stuck.map(left => left.id) == everyone

@@ -19,5 +19,9 @@ pub fn on_each<Id: Copy + Owned>(ids: [Id]) -> List<Condition<Id>> {
   ids.map(id => Condition<Id>.on(id))
 }
 
+pub fn on_range(first: Int, count: Size) -> List<Condition<Int>> {
+  List.filled_by(count, at => :on(first + at))
+}
+
 // Reads "a b" as a wait on a and a wait on b.
 pub fn on_words(ids: Str) -> List<Condition<Text>> { on_each<Text>(ids.words().map(id => "{id}")) }

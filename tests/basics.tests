@@ -14,7 +14,7 @@ test "a circle with a way out isn't a deadlock" {
   expect report.free == ["c", "b", "a"]
 }
 
-test "two of these three and also that one" {
+test "a waiter that needs two of three and also a fourth is free only once it has both" {
   leader = waiter("leader", :all_of([:at_least(2, on_words("a b c")), :on("disk")]))
   others: List<Waiter<Text>> = [leader, waiter("a"), waiter("c", :on("leader"))]
   expect analyze(others + [waiter("b"), waiter("disk")]).free == ["a", "b", "disk", "leader", "c"]

@@ -70,7 +70,7 @@ test "where a few culprits cause it all, the cancel set costs about what they do
   expect total <= culprits_total
 }
 
-test "that's so too when half of the others are protected" {
+test "with half of the others protected, the cancel set costs about what a few culprits do" {
   (size, needs, costs) = (each(40, 200, 1000), each(Needs.all), each(Costs.all))
   var total: i128 = 0, culprits_total = 0
   for seed in 0..40 {
@@ -88,7 +88,7 @@ test "that's so too when half of the others are protected" {
   expect total <= culprits_total
 }
 
-test "that's so too for a few dozen culprits" {
+test "where a few dozen culprits cause it all, the cancel set costs about what they do, or less" {
   (count, needs, costs) = (each(24, 48), each(Needs.all), each(Costs.all))
   var total: i128 = 0, culprits_total = 0
   for seed in 0..10 {

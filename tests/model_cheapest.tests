@@ -55,7 +55,7 @@ test "a core of 17 is only searched if the caller raises the limit to 17" {
   }
 }
 
-test "the limit is on each core, and not on the snapshot" {
+test "`exact_up_to` is a limit on each core, and not on the snapshot" {
   behind = List.filled_by(20, n => Waiter { id: 100 + n, waits: :on(0) })
   apart = Waiter { id: 200, waits: :on(200), cost: 7 }
   for waiters in hard_cores(16) {
@@ -63,7 +63,7 @@ test "the limit is on each core, and not on the snapshot" {
   }
 }
 
-test "a core of 16 that waits through protected locks is still within the limit" {
+test "a core of 16 that waits through protected locks is still searched exactly" {
   for waiters in hard_cores(16) {
     holders = waiters.map(waiter => Waiter { ..waiter, waits: :on(100 + waiter.id) })
     locks = waiters.map(waiter => Waiter { ..waiter, id: 100 + waiter.id, cancelable: false })

@@ -21,7 +21,7 @@ test "priorities put the most urgent first, and change nothing else" {
   }
 }
 
-test "that holds for any four conditions and priorities" (
+test "for any four conditions, priorities put the most urgent first, and change nothing else" (
   conditions: [Condition<Id>; 4],
   priorities: [Int; 4],
 ) {

@@ -115,7 +115,7 @@ test "an urgent waiter comes straight after the less urgent one that it needs, a
   expect report.free == ["batch", "disk", "reply", "idle"]
 }
 
-test "nor does it come before what it needs after the canceling" {
+test "after the canceling, an urgent waiter doesn't come before what it needs" {
   report = analyze([
     waiter("x", :on("x"), priority: 0),
     waiter("reply", :all_of(on_words("query running")), priority: 9),
@@ -141,7 +141,7 @@ test "an urgent waiter takes whichever way out opens first" {
   expect report.free == free
 }
 
-test "priority isn't lent" {
+test "a waiter doesn't lend its priority to the one that it waits on" {
   report = analyze([
     waiter("reply", :on("disk"), priority: 9),
     waiter("disk", priority: 1),

@@ -3,8 +3,7 @@
 # Run it from the project's top after you change a claim or a proof.
 set -eu
 
-work=$(mktemp -d)
-trap 'rm -rf "$work"' EXIT
+. tests/helpers/caller.sh
 cp -R . "$work/stuck"
 
 # Publishing proves each claim for any importer, but only warns of those that fail.
@@ -26,26 +25,15 @@ END
 }
 
 # Releases and runs a program, given where the package is, a type of id and a value of it.
-release_program() {
-  cd "$(mktemp -d "$work/XXXXXX")"
-  stet new app tool
-  cd app
-  stet add "$1" local/stuck
-  rm -r src/main.tests src/rules.stet test
-  { caller "$2" "$3"; echo; echo 'fn main() { Console.print("{cancel_count()}") }'; } > src/main.stet
-  stet prove
-  stet release
+check_program() {
+  release_program "$1" "$(caller "$2" "$3"; echo; echo 'fn main() { Console.print("{cancel_count()}") }')"
   [ "$(out/main)" = 1 ]
 }
 
-release_program "$work/stuck" Int 7
-release_program "$work/stuck" Job 'Job { node: 1, name: "a" }'
-release_program "$work"/published/*.tar Text '"a"'
+check_program "$work/stuck" Int 7
+check_program "$work/stuck" Job 'Job { node: 1, name: "a" }'
+check_program "$work"/published/*.tar Text '"a"'
 
-cd "$work"
-stet new library package empty
-cd library
-stet add ../stuck local/stuck
-{ printf 'pub module\n\n'; caller Text '"a"'; } > library.stet
-stet prove
-stet release
+new_caller "$work/stuck" package empty
+{ printf 'pub module\n\n'; caller Text '"a"'; } > app.stet
+release_caller

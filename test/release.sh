@@ -4,18 +4,8 @@
 # passes here.
 set -eu
 
-package=$PWD
-work=$(mktemp -d)
-trap 'rm -rf "$work"' EXIT
+. tests/helpers/caller.sh
 
-cd "$work"
-stet new app tool
-cd app
-stet add "$package" local/stuck
-rm -r src/main.tests src/rules.stet test
-awk '/^```/ { fences += 1; next } fences == 1' "$package/README.md" > src/main.stet
-
-stet prove
-stet release
+release_program "$PWD" "$(awk '/^```/ { fences += 1; next } fences == 1' README.md)"
 out/main > ../printed
 printf '%s\n' 'disk' 'a, b' 'c' 'a' 'b, c' | diff - ../printed

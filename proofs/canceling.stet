@@ -86,11 +86,6 @@ pub proof fn canceling_gives_the_victims<Id: Key>(
 
   forced = progress.order[before.size..first_freed]
   prove progress.order[..first_freed] == before + forced
-  prove every gate: Size {
-    progress.order[..first_freed].has(gate) == (before + victims).has(gate)
-  }
-
-  ids_of_both(waiters, before, victims)
 }
 
 // Whoever is still shut is stuck, and there's nobody like that exactly when the victims are enough.
@@ -115,8 +110,6 @@ pub proof fn canceling_leaves_the_stuck<Id: Key>(
   shut_gates_are_stuck(waiters, gates, progress.order, given)
   earned_are_freed(gates, before, 0)
   earned_are_freed(gates, progress.order, first_freed)
-  prove progress.order[..first_freed] == before + progress.order[before.size..first_freed]
-  prove frees(gates, victims, progress.order)
 }
 
 // Anyone outside the cores opens by itself in the isolated circuit, and so isn't needed.
@@ -173,6 +166,5 @@ pub proof fn victims_are_just_enough<Id: Key>(
   none_can_be_spared(waiters, gates, isolated, joined(groups), released, victims)
   prove every victim in victims { not joined(groups).has(victim) }
   prove forced.size <= waiters.size by { distinct_are_few(forced, waiters.size) }
-  prove frees_all(gates, waiters.size, forced)
   freed_are_not_stuck(waiters, gates, forced, released + cancel)
 }

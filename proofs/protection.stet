@@ -51,23 +51,6 @@ pub spec fn lists_groups<Id: Key>(
     }
 }
 
-proof fn every_group_has_a_plan<Id: Key>(
-  waiters: [Waiter<Id>],
-  cores: [List<Size>],
-  groups: [List<Size>],
-  plans: [Plan<Id>],
-) {
-  require plans.size == cores.size and every at, core in cores {
-    lists_groups_of(waiters, core, groups, plans[at].unbreakable)
-  }
-
-  require every group in groups {
-    group.size > 0 and any core in cores { core.has(group[0]) }
-  }
-
-  claim lists_groups(waiters, groups, plans)
-}
-
 pub proof fn listed_members<Id: Key>(
   waiters: [Waiter<Id>],
   groups: [List<Size>],
@@ -179,8 +162,6 @@ pub proof fn plans_list_the_groups<Id: Key>(
     if is_protected_deadlock(waiters, deadlock) { is_in_a_group(plans, deadlock) }
   }
 
-  every_group_has_a_plan(waiters, cores, groups, plans)
-  listed_members(waiters, groups, plans)
   groups_are_protected_deadlocks(waiters, gates, is_cancelable, groups, plans)
   groups_cover_protected_deadlocks(waiters, gates, is_cancelable, groups, plans)
   joined_once_are_apart(groups)

@@ -6,7 +6,7 @@ Run this in your Stet project, where DIR is this folder. If you have no project 
 
     stet add DIR local/stuck
 
-The package has one function, `analyze`. Save this program there as example.stet, and run it with `stet run example.stet`. Each comment shows what its line prints.
+The package has one function, `analyze`. Save this program in your project as example.stet, and run it with `stet run example.stet`. Each comment shows what its line prints.
 
 ```stet
 import local/stuck { Waiter, analyze }

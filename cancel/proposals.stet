@@ -101,7 +101,7 @@ fn Solver.exact_answer(edit self, members: [Size]) -> List<Size> {
 }
 
 // The first few by the leaders, or else by the bottlenecks, unless another ranking soon beats them.
-// It's none if neither few is enough.
+// It's none if neither ranking's first few are enough.
 fn Solver.short_answer(
   edit self,
   members: [Size],

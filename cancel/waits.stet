@@ -4,8 +4,8 @@ import ../steps/progress { Progress }
 
 type Step = enter(Size) | leave(Size)
 
-// The roots, and the shut gates that they wait on. Each comes after its inputs, apart from
-// those that are roots or that close a circle.
+// The roots, and the shut gates that they wait on. Each comes after its inputs, apart from those
+// that are roots or that close a circle.
 pub fn inputs_first(progress: Progress, roots: [Size]) -> List<Size> {
   var order = List<Size>(), seen = Set.of(roots)
   var steps = roots.map(root => Step.leave(root))

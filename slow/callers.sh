@@ -26,7 +26,8 @@ END
 
 # Releases and runs a program, given where the package is, a type of id and a value of it.
 check_program() {
-  release_program "$1" "$(caller "$2" "$3"; echo; echo 'fn main() { Console.print("{cancel_count()}") }')"
+  main='fn main() { Console.print("{cancel_count()}") }'
+  release_program "$1" "$(caller "$2" "$3"; echo; echo "$main")"
   [ "$(out/main)" = 1 ]
 }
 
